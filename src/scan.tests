@@ -1,0 +1,92 @@
+// A grid of 4 by 4 points, with a tolerance of 1 and a seed at each of these points.
+fn scan_with_seeds(points: [Point]) -> Scan {
+  seeds = points.map(point => Seed { point, name: "seed" })
+  Scan(Plan { grid: Grid { first_step: 90, second_step: 90 }, tolerance: 1, seeds })
+}
+
+fn Scan.begin(edit self, attempt: Attempt) -> RunId {
+  @start_run(attempt, "worker")
+  @run_count
+}
+
+fn Scan.begin_seed(edit self, index: Int) -> RunId {
+  @begin(Attempt { point: @plan.seeds[index].point, source: :seed(index) })
+}
+
+fn Scan.solve_seed(edit self, index: Int, found: Energy) {
+  id = @begin_seed(index)
+  @end_run(id, :solved(found))
+}
+
+fn Scan.reopened(self) -> List<Attempt> {
+  @owed.keys().filter(attempt => attempt.source is :neighbor(_))
+}
+
+fn Scan.dismiss_reopened(edit self) {
+  for attempt in @reopened() {
+    id = @begin(attempt)
+    @end_run(id, :no_result)
+  }
+}
+
+const corner = Point(180, 180)
+
+test "a first result opens the neighbors, across both wraparounds" {
+  var scan = scan_with_seeds([corner])
+  scan.solve_seed(0, 10)
+  expect Set.of(scan.reopened().map(attempt => attempt.point))
+    == Set.of([Point(90, 180), Point(-90, 180), Point(180, 90), Point(180, -90)])
+}
+
+table SecondResult | found: Energy | is_recorded: Bool | reopened: Int {
+  higher           | 12            | false             | 0
+  tie              | 10            | false             | 0
+  within_tolerance | 9.5           | true              | 0
+  at_tolerance     | 9             | true              | 0
+  beyond_tolerance | 8.999999999   | true              | 4
+  lowest_possible  | -4000000000   | true              | 4
+}
+
+test "any lower result is recorded, but only one beyond the tolerance reopens" {
+  second = each(SecondResult.all)
+  var scan = scan_with_seeds([corner, corner])
+  scan.solve_seed(0, 10)
+  scan.dismiss_reopened()
+  scan.solve_seed(1, second.found)
+  expect scan.best[corner].energy == if second.is_recorded { second.found } else { 10 }
+  expect scan.best[corner].parent == :seed(if second.is_recorded { 1 } else { 0 })
+  expect scan.reopened().size == second.reopened
+}
+
+test "a point ends with its lowest result, in any order" (energies: List<Energy>) {
+  var scan = scan_with_seeds(energies.map(_ => corner))
+  for index, found in energies { scan.solve_seed(index, found) }
+  expect scan.best.get(corner)?.energy == energies.min()
+}
+
+test "a waiting attempt starts from the latest best, and a running one is owed again" {
+  var scan = scan_with_seeds([corner, corner])
+  scan.solve_seed(0, 10)
+  (early, late) = (scan.reopened()[0], scan.reopened()[1])
+  early_id = scan.begin(early)
+  scan.solve_seed(1, 5)
+  expect scan.owed.size == 4 and scan.owed.has(early)
+  late_id = scan.begin(late)
+  expect scan.running[early_id].start == :run(1) and scan.running[late_id].start == :run(3)
+}
+
+test "a scan isn't finished until its last attempt has an answer" {
+  var scan = scan_with_seeds([corner])
+  expect not scan.is_finished()
+  first = scan.begin_seed(0)
+  expect not scan.is_finished()
+  expect scan.begin_seed(0) fails Refusal.not_owed
+
+  scan.end_run(first, :unanswered)
+  expect not scan.is_finished()
+  second = scan.begin_seed(0)
+  expect scan.end_run(first, :solved(1)) fails Refusal.not_running
+
+  scan.end_run(second, :no_result)
+  expect scan.is_finished()
+}
