@@ -31,11 +31,21 @@ pub type Refusal = not_owed | not_running
 pub type Scan {
   pub readonly plan: Plan,
   pub readonly best: Map<Point, Win> = Map(),
+  // Beaten ones are kept too, since they may be the ancestors of others.
+  wins: Map<RunId, Win> = Map(),
   pub readonly owed: Set<Attempt>,
   pub readonly running: Map<RunId, Run> = Map(),
   pub readonly run_count: Int = 0,
 }
   claim every id, run in @running { run.id == id and id <= @run_count }
+  claim every id, win in @wins { win.run == id and id <= @run_count and not @running.has(id) }
+  claim every point, win in @best { win.point == point and @wins.get(win.run) == win }
+  // Each attempt has a shape to start from.
+  claim every attempt in @owed { has_source(@plan, @best, attempt) }
+  claim every _, run in @running { has_source(@plan, @best, run.attempt) }
+  // Each shape comes from its point's seed, or from an earlier win at a neighbor.
+  claim every id, run in @running { is_parent(@plan, @wins, run.start, run.attempt.point, id) }
+  claim every id, win in @wins { is_parent(@plan, @wins, win.parent, win.point, id) }
   // A point's recorded energy never rises, and is never forgotten.
   claim every method {
     every point, was in old @best { @best.get(point) is some(now) and now.energy <= was.energy }
@@ -44,6 +54,31 @@ pub type Scan {
   claim every method {
     if (old self).is_finished() { @is_finished() and @best == old @best }
   }
+
+spec fn Plan.has_seed(self, index: Int, point: Point) -> Bool {
+  @seeds.get(index) is some(seed) and seed.point == point
+}
+
+spec fn has_source(plan: Plan, best: Map<Point, Win>, attempt: Attempt) -> Bool {
+  match attempt.source {
+    :seed(index) => plan.has_seed(index, attempt.point)
+    :neighbor(point) => best.has(point) and plan.grid.are_neighbors(point, attempt.point)
+  }
+}
+
+spec fn is_parent(
+  plan: Plan,
+  wins: Map<RunId, Win>,
+  parent: ShapeId,
+  point: Point,
+  child: RunId,
+) -> Bool {
+  match parent {
+    :seed(index) => plan.has_seed(index, point)
+    :run(id) =>
+      id < child and wins.get(id) is some(win) and plan.grid.are_neighbors(win.point, point)
+  }
+}
 
 pub fn Scan.new(take plan: Plan) -> Scan {
   claim result.best.is_empty() and result.running.is_empty()
@@ -134,7 +169,12 @@ pub fn Scan.end_run(edit self, id: RunId, outcome: Outcome) {
   run = @running.get(id) else fail Refusal.not_running
   (attempt, parent) = (run.attempt, run.start)
   match outcome {
-    :solved(found) => @record(Win { run: id, point: attempt.point, energy: found, parent })
+    :solved(found) => if @is_new_best(attempt.point, found) {
+      if @reopens(attempt.point, found) { owe_neighbors(edit @owed, @plan.grid, attempt.point) }
+      win = Win { run: id, point: attempt.point, energy: found, parent }
+      @best[win.point] = win
+      @wins[id] = win
+    }
     :no_result => {}
     :unanswered => @owed.add(attempt)
   }
@@ -142,16 +182,13 @@ pub fn Scan.end_run(edit self, id: RunId, outcome: Outcome) {
   @running.swap_remove(id)
 }
 
-fn Scan.record(edit self, win: Win) {
-  require @running.has(win.run)
+fn Scan.reopens(self, point: Point, found: Energy) -> Bool {
+  was = @best.get(point) else return true
+  was.energy - found > @plan.tolerance
+}
 
-  if not @is_new_best(win.point, win.energy) { return }
-  is_small = @best.get(win.point) is some(was) and was.energy - win.energy <= @plan.tolerance
-  @best[win.point] = win
-  if is_small { return }
-  for point in @plan.grid.neighbors(win.point) {
-    @owed.add(Attempt { point, source: :neighbor(win.point) })
-  }
+fn owe_neighbors(edit owed: Set<Attempt>, layout: Grid, center: Point) {
+  for point in layout.neighbors(center) { owed.add(Attempt { point, source: :neighbor(center) }) }
 }
 
 // Whether `attempt` becomes owed when `run` ends with this outcome.
@@ -175,4 +212,33 @@ spec fn Scan.best_after(self, run: Run, outcome: Outcome, point: Point) -> Win? 
   :solved(found) = outcome else return was
   if point != run.attempt.point or (was is some(win) and win.energy <= found) { return was }
   Win { run: run.id, point, energy: found, parent: run.start }
+}
+
+// The point's winning shape, then its parent, and so on back to one that came from a seed. It's
+// empty if the point has no result.
+pub fn Scan.ancestry(self, point: Point) -> List<Win> {
+  claim result.first() == @best.get(point)
+  claim every index in 1..result.size {
+    result[index - 1].parent == :run(result[index].run)
+      and @plan.grid.are_neighbors(result[index].point, result[index - 1].point)
+  }
+
+  claim if result.last() is some(oldest) {
+    oldest.parent is :seed(index) and @plan.has_seed(index, oldest.point)
+  }
+
+  var win = @best.get(point) else return []
+  var line: List<Win> = [win]
+  while win.parent is :run(id) {
+    invariant line.first() == @best.get(point) and line.last() == win and @wins.get(win.run) == win
+    invariant every index in 1..line.size {
+      line[index - 1].parent == :run(line[index].run)
+        and @plan.grid.are_neighbors(line[index].point, line[index - 1].point)
+    }
+
+    win = @wins[id]
+    line.push(win)
+  }
+
+  line
 }

@@ -90,3 +90,16 @@ test "a scan isn't finished until its last attempt has an answer" {
   scan.end_run(second, :no_result)
   expect scan.is_finished()
 }
+
+test "an ancestry goes through the shapes that were used, even once they've been beaten" {
+  var scan = scan_with_seeds([corner])
+  beside = Point(-90, 180)
+  scan.solve_seed(0, 10)
+  out = scan.begin(Attempt { point: beside, source: :neighbor(corner) })
+  scan.end_run(out, :solved(8))
+  back = scan.begin(Attempt { point: corner, source: :neighbor(beside) })
+  scan.end_run(back, :solved(3))
+  expect scan.ancestry(corner).map(win => win.energy) == [3, 8, 10]
+  expect scan.ancestry(beside).map(win => win.energy) == [8, 10]
+  expect scan.ancestry(Point(0, 0)).is_empty()
+}
