@@ -36,6 +36,8 @@ pub type Scan {
   pub readonly owed: Set<Attempt>,
   pub readonly running: Map<RunId, Run> = Map(),
   pub readonly run_count: Int = 0,
+  // How many runs of each attempt have gone unanswered.
+  pub readonly breakdowns: Map<Attempt, Int> = Map(),
 }
   claim every id, run in @running { run.id == id and id <= @run_count }
   claim every id, win in @wins { win.run == id and id <= @run_count and not @running.has(id) }
@@ -101,6 +103,20 @@ pub fn Scan.is_finished(self) -> Bool {
 }
 
 pub fn Scan.next_run_id(self) -> RunId { @run_count + 1 }
+
+// Seeds go first, and then the attempts that start from the lowest energy, whose results are the
+// least likely to be beaten later. Those that have broken down go last, so as to hold nothing up.
+pub fn Scan.next_attempt(self) -> Attempt? {
+  claim if result is some(attempt) { @owed.has(attempt) } else { @owed.is_empty() }
+
+  @owed.keys().min_by(attempt => {
+    breakdowns = @breakdowns.get(attempt) else 0
+    match attempt.source {
+      :seed(_) => (breakdowns, Int.min_value())
+      :neighbor(point) => (breakdowns, @best[point].energy.units)
+    }
+  })
+}
 
 // Gives an owed attempt to a worker.
 pub fn Scan.start_run(edit self, attempt: Attempt, worker: Str) {
@@ -176,7 +192,10 @@ pub fn Scan.end_run(edit self, id: RunId, outcome: Outcome) {
       @wins[id] = win
     }
     :no_result => {}
-    :unanswered => @owed.add(attempt)
+    :unanswered => {
+      @owed.add(attempt)
+      @breakdowns.increment(attempt)
+    }
   }
 
   @running.swap_remove(id)

@@ -103,3 +103,49 @@ test "an ancestry goes through the shapes that were used, even once they've been
   expect scan.ancestry(beside).map(win => win.energy) == [8, 10]
   expect scan.ancestry(Point(0, 0)).is_empty()
 }
+
+test "seeds go first, then the lowest start, and what broke down goes last" {
+  var scan = scan_with_seeds([corner, Point(0, 0), Point(90, 0)])
+  scan.solve_seed(0, 10)
+  scan.solve_seed(1, 5)
+  expect scan.next_attempt()?.source == :seed(2)
+  broken = scan.begin_seed(2)
+  scan.end_run(broken, :unanswered)
+  expect scan.next_attempt()?.source == :neighbor(Point(0, 0))
+  scan.dismiss_reopened()
+  expect scan.next_attempt()?.source == :seed(2)
+}
+
+// The numbers choose among the running attempts.
+type Move = start | answer(u8) | break_down(u8)
+
+// Plays a move with a calculator that keeps the starting shape's energy. Seed 1's is the lowest.
+fn Scan.play(edit self, move: Move) {
+  runs = @running.values()
+  match move {
+    :start => if @next_attempt() is some(attempt) { @start_run(attempt, "worker") }
+    :answer(_) | :break_down(_) if runs.is_empty() => {}
+    :break_down(choice) => @end_run(runs[choice % runs.size].id, :unanswered)
+    :answer(choice) => {
+      run = runs[choice % runs.size]
+      found: Energy = match run.start {
+        :seed(index) => if index == 1 { -20 } else { -10 }
+        :run(id) => @wins[id].energy
+      }
+
+      @end_run(run.id, :solved(found))
+    }
+  }
+}
+
+test "however workers interleave, the best seed's shape reaches every point" (moves: List<Move>) {
+  var scan = scan_with_seeds([corner, Point(0, 0)])
+  while not scan.is_finished() {
+    for move in moves + [:start, :answer(0)] { scan.play(move) }
+  }
+
+  expect scan.best.size == 16
+  for point, win in scan.best {
+    expect win.energy == -20 and scan.ancestry(point).last()?.parent == :seed(1)
+  }
+}
