@@ -1,4 +1,5 @@
 // The grid of angles. Both of its axes are circles, so it has no edges.
+import json { Json }
 
 // In degrees. Each direction has one spelling, so a half turn is 180 and never -180.
 pub type Angle = Int where -180 < it <= 180
@@ -7,6 +8,8 @@ pub type Step = Int where 1 <= it <= 180 and 360 % it == 0, "has to divide 360, 
 
 // The angles of the two bonds.
 pub data Point { first: Angle, second: Angle }
+
+pub Point is Json
 
 pub Point is Shown {
   fn text(self) -> LogLine { "({@first}, {@second})" }

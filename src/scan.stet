@@ -1,5 +1,6 @@
 // The rules of a scan: which attempts are owed, what a result changes, and when it's all finished.
 // Nothing here touches the outside world. Each worker applies the same events to a Scan of its own.
+import json { Json }
 import ./energy { Energy, Tolerance }
 import ./grid { Grid, Point }
 
@@ -7,6 +8,8 @@ import ./grid { Grid, Point }
 pub data Seed { point: Point, name: Text }
 
 pub data Plan { grid: Grid, tolerance: Tolerance, seeds: List<Seed> }
+
+pub Plan is Json { is_saved = true }
 
 // A calculation that's worth making. It names a neighbor and not a shape, so that one that has had
 // to wait starts from the neighbor's latest best. A seed is named by its position in the plan.
