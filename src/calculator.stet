@@ -1,0 +1,57 @@
+// Runs the lab's calculator, as `PROGRAM FOLDER ANGLE ANGLE`. It reads FOLDER/start, and writes
+// FOLDER/energy and FOLDER/shape. Shapes are only bytes to us, so any format will do.
+import cli
+import exec
+import io
+import ./energy { Energy }
+import ./grid { Point }
+
+// How long a calculator has between SIGTERM and SIGKILL, and how long its helpers may outlast it.
+pub const grace = 5s
+
+pub data Calculator { program: cli.Setting, time_limit: Duration }
+
+pub type Answer = solved(Energy, shape: List<u8>) | no_result | broke_down(reason: LogLine)
+
+// The calculator gets a copy of the locked file `held`. If this worker is killed, so is all that
+// the calculator started, and the lock lasts until they're gone.
+pub fn Calculator.run(self, folder: Path, start: [u8], point: Point, held: io.File) -> Answer {
+  // A journal that was restored from a backup gives out numbers again, so there may be old answers.
+  io.remove_tree(folder, durable: false)
+  io.make_folders(folder, durable: false)
+  io.save("{folder}/start", start, durable: false)
+
+  lock_copy = match Exec.from_file(held.handle, 0) {
+    :ok(descriptor) => descriptor
+    :failed(reason) => fail held.error(reason)
+  }
+
+  options = exec.Start {
+    output: :file("{folder}/log", :append),
+    error: :same_as_output,
+    group: :tree(grace),
+    extra_fds: [lock_copy.id()],
+  }
+
+  (first, second) = (point.first, point.second)
+  command: Command = "{@program.setting()} {exec.any_argument(folder)} {first} {second}"
+  ended = exec.run(command, options, timeout: @time_limit, stop: exec.StopOptions {
+    grace,
+  }) catch e {
+    return :broke_down("{e}")
+  }
+
+  match ended.status {
+    :exited(0) => read_answer(folder) catch e { :broke_down("{e}") }
+    :killed(signal) => :broke_down("the calculator was killed by signal {signal}")
+    else => :broke_down("the calculator exited with {ended.code()}")
+  }
+}
+
+fn read_answer(folder: Path) -> Answer {
+  text = io.read_text("{folder}/energy")
+  if text.trim() == "none" { return :no_result }
+  found = energy.parse(text.trim()) else return :broke_down("{text} isn't an energy")
+  shape = io.read("{folder}/shape")
+  if shape.is_empty() { :broke_down("the shape is empty") } else { :solved(found, shape) }
+}
