@@ -1,5 +1,5 @@
-// Runs the lab's calculator, as `PROGRAM FOLDER ANGLE ANGLE`. It reads FOLDER/start, and writes
-// FOLDER/energy and FOLDER/shape. Shapes are only bytes to us, so any format will do.
+// Runs the lab's calculator, as `PROGRAM FOLDER`. There it reads the files `start` and `angles`,
+// and writes `energy` and `shape`. Shapes are only bytes to us, so any format will do.
 import cli
 import exec
 import io
@@ -20,6 +20,7 @@ pub fn Calculator.run(self, folder: Path, start: [u8], point: Point, held: io.Fi
   io.remove_tree(folder, durable: false)
   io.make_folders(folder, durable: false)
   io.save("{folder}/start", start, durable: false)
+  io.save("{folder}/angles", "{point.first} {point.second}\n", durable: false)
 
   lock_copy = match Exec.from_file(held.handle, 0) {
     :ok(descriptor) => descriptor
@@ -31,10 +32,10 @@ pub fn Calculator.run(self, folder: Path, start: [u8], point: Point, held: io.Fi
     error: :same_as_output,
     group: :tree(grace),
     extra_fds: [lock_copy.id()],
+    input_permit: exec.any_input(),
   }
 
-  (first, second) = (point.first, point.second)
-  command: Command = "{@program.setting()} {exec.any_argument(folder)} {first} {second}"
+  command: Command = "{@program.setting()} {exec.any_argument(folder)}"
   ended = exec.run(command, options, timeout: @time_limit, stop: exec.StopOptions {
     grace,
   }) catch e {

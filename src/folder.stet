@@ -9,7 +9,7 @@ import file_trees
 import io
 import system
 import ./journal { Replay }
-import ./scan { Plan, ShapeId }
+import ./scan { Plan, RunId, ShapeId }
 
 pub data ScanFolder { top: Path }
 
@@ -21,6 +21,12 @@ fn shape_name(shape: ShapeId) -> Text {
 }
 
 pub fn ScanFolder.journal_file(self) -> Path { "{@top}/journal" }
+
+pub fn ScanFolder.run_folder(self, id: RunId) -> Path { "{@top}/runs/{id}" }
+
+fn ScanFolder.shape_file(self, shape: ShapeId) -> Path { "{@top}/shapes/{shape_name(shape)}" }
+
+fn ScanFolder.claim_file(self, id: RunId) -> Path { "{@top}/claims/{id}" }
 
 // The folder appears whole or not at all, so no worker can see half of it.
 pub fn ScanFolder.create(self, plan: Plan, seed_shapes: [List<u8>]) {
@@ -51,3 +57,27 @@ pub fn ScanFolder.read(self) -> Replay {
   io.sync(@journal_file())
   Replay(contents)
 }
+
+pub fn ScanFolder.read_shape(self, shape: ShapeId) -> List<u8> { io.read(@shape_file(shape)) }
+
+pub fn ScanFolder.save_shape(self, id: RunId, contents: [u8]) {
+  io.save(@shape_file(:run(id)), contents)
+}
+
+// The kernel releases this lock however its holder ends. So unlike a lease, it needs no clock, and
+// can't run out on a calculation that's only slow.
+pub fn ScanFolder.lock_claim(self, id: RunId) -> io.File {
+  file = io.open_to_write(@claim_file(id), durable: false)
+
+  // A worker that was killed as it took this same number may still be closing its files.
+  file.lock(wait: 1m)
+  file
+}
+
+pub fn ScanFolder.is_claimed(self, id: RunId) -> Bool {
+  file = io.open(@claim_file(id)) catch io.Error { reason: :missing, .. } { return false }
+  file.lock(wait: 0s, shared: true) catch io.Error { reason: :busy, .. } { return true }
+  false
+}
+
+pub fn ScanFolder.remove_claim(self, id: RunId) { io.remove(@claim_file(id), durable: false) }

@@ -2,11 +2,14 @@
 import cli
 import error
 import io
+import sockets
+import ./calculator { Calculator }
 import ./energy { Tolerance }
 import ./folder { ScanFolder }
 import ./grid { Grid, Point, Step }
 import ./reports
 import ./scan { Plan, Seed }
+import ./worker
 
 // The exit code of `status` while there's work left.
 const in_progress: u8 = 3
@@ -14,6 +17,7 @@ const in_progress: u8 = 3
 // Maps a molecule's energy as two of its bonds are twisted, with any number of workers.
 type Action =
   | init(folder: cli.File, Init)  // make a new folder for a scan
+  | work(folder: cli.File, Work)  // run attempts until the scan is finished
   | status(folder: cli.File)      // show progress, and exit with 0 if it's finished or 3 if not
 
 data Init {
@@ -25,7 +29,20 @@ data Init {
 
 type Seeds = List<(cli.File, Int, Int)> where it.size > 0, "is needed"
 
+data Work {
+  calculator: cli.Setting,         // is run as PROGRAM RUN_FOLDER
+  timeout: Timeout?,               // a calculation that takes longer has broken down
+  max_breakdowns: Breakdowns = 3,  // give up after this many in a row
+}
+
+type Timeout = Duration where it > 0s, "has to be more than 0"
+type Breakdowns = Int where it >= 1
+
 Action is cli.Cli
+
+Work is cli.Cli {
+  calculator as "--calculator PROGRAM", timeout as "--timeout DURATION"
+}
 
 Init is cli.Cli {
   seeds as "--seed FILE ANGLE ANGLE"
@@ -52,6 +69,17 @@ fn init(scan_folder: ScanFolder, options: Init) {
   scan_folder.create(Plan { grid: layout, tolerance: options.tolerance, seeds }, shapes)
 }
 
+fn work(scan_folder: ScanFolder, options: Work) {
+  tool = Calculator { program: options.calculator, time_limit: options.timeout else forever }
+
+  // A signal cancels the worker, which then needs long enough to stop its calculator and report.
+  (summary, _) = sockets.until_signal([:int, :term, :hup], calculator.grace * 3, () => {
+    worker.work(scan_folder, tool, options.max_breakdowns)
+  })
+
+  Console.print(summary)
+}
+
 fn show_status(scan_folder: ScanFolder) -> u8 {
   replay = scan_folder.read()
   Console.print(reports.summary(replay.scan))
@@ -61,6 +89,7 @@ fn show_status(scan_folder: ScanFolder) -> u8 {
 fn run(action: Action) -> u8 {
   match action {
     :init(top, options) => init(ScanFolder { top: top.path() }, options)
+    :work(top, options) => work(ScanFolder { top: top.path() }, options)
     :status(top) => return show_status(ScanFolder { top: top.path() })
   }
 

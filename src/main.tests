@@ -1,14 +1,33 @@
 // These tests run the real main on a simulated machine.
+import io
+import tasks
 import server/scenarios { CommandResult, check_all_or_nothing, check_concurrent, run_command }
 
-fn with_tool(scene: fn()) {
-  scenarios.run(
-    main,
-    autostart: false,
-    files: [("high", "-1"), ("low", "-2"), ("empty", "")],
-    scene,
-  )
+// A calculator that takes ten seconds. Its shapes are just their own energies, and it leaves them
+// as they are, so the lowest seed should win everywhere.
+fn carry() -> u8 {
+  run_folder: Path = "{Env.args()[0]}"
+  _ = tasks.sleep(10s)
+  for name in ["energy", "shape"] {
+    io.copy_file("{run_folder}/start", "{run_folder}/{name}", durable: false) catch _ { return 1 }
+  }
+
+  0
 }
+
+fn with_tool(scene: fn()) {
+  files: [(Str, [u8])] = [("high", "-1"), ("low", "-2"), ("hopeless", "none"), ("empty", "")]
+  scenarios.run(main, autostart: false, files: files, other_programs: _ => carry(), scene)
+}
+
+fn with_scan(options: Str, scene: fn()) {
+  with_tool(() => {
+    expect run_command("init scan {options}") == CommandResult {}
+    scene()
+  })
+}
+
+const work_command = "work scan --calculator carry"
 
 fn failure(message: Str) -> CommandResult {
   CommandResult { exit_code: 1, stderr: "anglescan: {message}\n" }
@@ -63,4 +82,40 @@ test "of two inits at once, one makes the scan" with scenarios {
 
 test "whatever fails, init makes all of a scan or none" with scenarios {
   with_tool(() => check_all_or_nothing("init scan --seed low 0 0", reads: ["status scan"]))
+}
+
+test "a worker fills the grid, and one that comes later has nothing to do" with scenarios {
+  with_scan("--seed low 0 0 --step 120", () => {
+    summary = "finished: 9 of 9 points have an energy, after 37 runs\n"
+    first = run_command(work_command)
+    expect first.exit_code == 0 and first.stdout == summary
+    expect first.stderr.starts_with("run 1: (0, 0) from low: -2.000000000\n")
+    expect run_command(work_command) == CommandResult { stdout: summary }
+    expect run_command("status scan") == CommandResult { stdout: summary }
+  })
+}
+
+test "workers share the attempts, and all stay until the last is answered" with scenarios {
+  with_scan("--seed low 0 0 --step 120", () => {
+    workers = tasks.map_index(4, index => {
+      _ = tasks.sleep(if index == 3 { 45s } else { 0s })
+      run_command(work_command)
+    })
+
+    for ended in workers {
+      expect ended.stdout == "finished: 9 of 9 points have an energy, after 37 runs\n"
+      expect ended.stderr.lines().size > 3
+    }
+
+    expect workers.sum(ended => ended.stderr.lines().size) == 37
+  })
+}
+
+test "an attempt with no result is done with, and opens nothing" with scenarios {
+  with_scan("--seed hopeless 0 0", () => {
+    expect run_command(work_command) == CommandResult {
+      stdout: "finished: 0 of 576 points have an energy, after 1 run\n",
+      stderr: "run 1: (0, 0) from hopeless: no result\n",
+    }
+  })
 }

@@ -1,0 +1,43 @@
+// Workers take turns at the journal. In its turn, a worker first catches up with the others, so
+// whatever it decides is based on everything that has happened.
+import io
+import ./folder { ScanFolder }
+import ./journal { Event, Replay }
+
+// One worker's copy of the scan. Give it up after a failure, since it may then be ahead of the
+// disk.
+pub type Replica { file: Path, pub readonly replay: Replay, bookmark: io.Bookmark? = none }
+
+// Other workers wait until this is ended or dropped.
+pub type Turn { log: io.Appender }
+
+pub fn Replica.new(scan_folder: ScanFolder) -> Replica {
+  Replica { file: scan_folder.journal_file(), replay: scan_folder.read() }
+}
+
+pub fn Replica.begin_turn(edit self) -> Turn {
+  var log = io.open_appender(@file, @bookmark.take())
+  match log.change {
+    :same => return Turn { log }
+    :grown(_) => {
+      var added = List<u8>()
+      log.file.read_with(at: @replay.size, piece => added.extend(piece))
+      @replay.read_on(added)
+    }
+    :other => @replay = Replay(log.file.read_all())
+  }
+
+  // The last writer may have been killed partway through its line, or before it synced it.
+  log.cut_to(@replay.size)
+  log.sync()
+  Turn { log }
+}
+
+pub fn Replica.record(edit self, edit turn: Turn, event: Event) {
+  claim if succeeds { io.Appender.sync returned _ }
+
+  turn.log.add(@replay.add(event))
+  turn.log.sync()
+}
+
+pub fn Replica.end_turn(edit self, take turn: Turn) { @bookmark = (take turn.log).into_bookmark() }

@@ -1,0 +1,127 @@
+// A worker claims an attempt, runs the calculator and reports, until the scan is finished.
+import error
+import io
+import tasks
+import unix
+import ./calculator { Answer, Calculator }
+import ./folder { ScanFolder }
+import ./journal { Ended, Started }
+import ./reports
+import ./scan { Outcome, Run }
+import ./turns { Replica }
+
+// An idle worker polls, since inotify reports neither a released lock nor another machine's writes.
+const shortest_pause = 20ms
+const longest_pause = 2s
+
+type Worker { scan_folder: ScanFolder, name: Text, replica: Replica }
+
+type Claim { run: Run, lock: io.File }
+type Next = calculate(Claim) | wait | finished
+
+// Returns the scan's summary once it's finished.
+pub fn work(scan_folder: ScanFolder, tool: Calculator, max_breakdowns: Int) -> Text {
+  claim if succeeds { last scan.Scan.is_finished returned true }
+
+  var worker = Worker { scan_folder, name: own_name(), replica: Replica(scan_folder) }
+  var pause = shortest_pause, breakdowns = 0
+  loop {
+    stop_if_canceled()
+    match worker.find_work() {
+      :finished => return reports.summary(worker.replica.replay.scan)
+      :wait => {
+        _ = tasks.sleep(pause)
+        pause = min(pause * 2, longest_pause)
+      }
+      :calculate(held) => {
+        pause = shortest_pause
+        breakdowns = if worker.calculate(held, tool) is :broke_down(_) { breakdowns + 1 } else { 0 }
+        if breakdowns >= max_breakdowns {
+          fail error.other("the calculator keeps breaking down, and its attempts are still owed")
+        }
+      }
+    }
+  }
+}
+
+fn stop_if_canceled() {
+  if tasks.is_canceled() { fail error.other("stopped before the scan was finished") }
+}
+
+// This is only for people to read. Nothing depends on it being unique.
+fn own_name() -> Text {
+  pid = Process.pid()
+  if Process.host_name() is :ok(host) { "{host}:{pid}" } else { "{pid}" }
+}
+
+fn Worker.find_work(edit self) -> Next {
+  claim if succeeds and result is :finished {
+    @replica.replay.scan.owed.is_empty() and @replica.replay.scan.running.is_empty()
+  }
+
+  var turn = @replica.begin_turn()
+  for id in @replica.replay.scan.running.keys() {
+    if @scan_folder.is_claimed(id) { continue }
+    @replica.record(edit turn, :ended(Ended { run: id, outcome: :unanswered }))
+    @scan_folder.remove_claim(id)
+    Log.line("run {id}: its worker is gone, so its attempt is owed again")
+  }
+
+  next: Next = if @replica.replay.scan.next_attempt() is some(attempt) {
+    // The lock comes first, so that the run never looks abandoned.
+    id = @replica.replay.scan.next_run_id()
+    lock = @scan_folder.lock_claim(id)
+    @replica.record(edit turn, :started(Started { run: id, attempt, worker: @name }))
+    :calculate(Claim { run: @replica.replay.scan.running[id], lock })
+  } else if @replica.replay.scan.is_finished() {
+    :finished
+  } else {
+    :wait
+  }
+
+  @replica.end_turn(turn)
+  next
+}
+
+fn Worker.calculate(edit self, held: Claim, tool: Calculator) -> Answer {
+  run = held.run
+  start = @scan_folder.read_shape(run.start)
+  run_folder = @scan_folder.run_folder(run.id)
+  answer = tool.run(run_folder, start, run.attempt.point, held.lock)
+
+  // An answer may have taken hours, so it's reported even if a signal has just come.
+  tasks.uncanceled(forever, () => @report(run, answer))
+  news: LogLine = match answer {
+    :solved(found, _) => "{found}"
+    :no_result => "no result"
+    :broke_down(reason) => "{reason} (see {run_folder.display()}/log)"
+  }
+
+  Log.line("run {run.id}: {reports.describe(@replica.replay.scan.plan, run.attempt)}: {news}")
+  stop_if_canceled()
+  answer
+}
+
+fn Worker.report(edit self, run: Run, answer: Answer) {
+  var turn = @replica.begin_turn()
+  if @replica.replay.scan.running.get(run.id) != run {
+    fail error.other("run {run.id} lost its claim, so its answer wasn't recorded")
+  }
+
+  outcome: Outcome = match answer {
+    :solved(found, shape) => {
+      // The shape comes first, so that the journal never names one that a crash has lost.
+      if @replica.replay.scan.is_new_best(run.attempt.point, found) {
+        @scan_folder.save_shape(run.id, shape)
+      }
+
+      :solved(found)
+    }
+    :no_result => :no_result
+    :broke_down(_) => :unanswered
+  }
+
+  @replica.record(edit turn, :ended(Ended { run: run.id, outcome }))
+  @replica.end_turn(turn)
+  @scan_folder.remove_claim(run.id)
+}
