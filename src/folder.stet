@@ -13,18 +13,11 @@ import ./scan { Plan, RunId, ShapeId }
 
 pub data ScanFolder { top: Path }
 
-fn shape_name(shape: ShapeId) -> Text {
-  match shape {
-    :seed(index) => "seed-{index}"
-    :run(id) => "run-{id}"
-  }
-}
-
 pub fn ScanFolder.journal_file(self) -> Path { "{@top}/journal" }
 
 pub fn ScanFolder.run_folder(self, id: RunId) -> Path { "{@top}/runs/{id}" }
 
-fn ScanFolder.shape_file(self, shape: ShapeId) -> Path { "{@top}/shapes/{shape_name(shape)}" }
+fn ScanFolder.shape_file(self, shape: ShapeId) -> Path { "{@top}/shapes/{shape.label()}" }
 
 fn ScanFolder.claim_file(self, id: RunId) -> Path { "{@top}/claims/{id}" }
 
@@ -37,7 +30,7 @@ pub fn ScanFolder.create(self, plan: Plan, seed_shapes: [List<u8>]) {
     for name in ["shapes", "claims", "runs"] { tree.add_folder(name) }
     tree.add_file("journal", add => add(journal.first_line(plan)))
     for index, shape in seed_shapes {
-      tree.add_file("shapes/{shape_name(:seed(index))}", add => add(shape))
+      tree.add_file("shapes/{ShapeId.seed(index).label()}", add => add(shape))
     }
   })
 }

@@ -8,7 +8,7 @@ import ./energy { Tolerance }
 import ./folder { ScanFolder }
 import ./grid { Grid, Point, Step }
 import ./reports
-import ./scan { Plan, Seed }
+import ./scan { Plan, Scan, Seed, Win }
 import ./worker
 
 // The exit code of `status` while there's work left.
@@ -18,7 +18,10 @@ const in_progress: u8 = 3
 type Action =
   | init(folder: cli.File, Init)  // make a new folder for a scan
   | work(folder: cli.File, Work)  // run attempts until the scan is finished
-  | status(folder: cli.File)      // show progress, and exit with 0 if it's finished or 3 if not
+  | status(folder: cli.File)  // show progress, and exit with 0 if it's finished or 3 if not
+  | grid(folder: cli.File)  // print the energies as CSV
+  | ancestry(folder: cli.File, Ancestry)  // print where the winning shapes came from, as CSV
+  | shape(folder: cli.File, Shape)  // print a point's winning shape
 
 data Init {
   seeds: Seeds,                    // a starting shape and its two angles
@@ -38,7 +41,15 @@ data Work {
 type Timeout = Duration where it > 0s, "has to be more than 0"
 type Breakdowns = Int where it >= 1
 
+data Ancestry {
+  at: (Int, Int)?,  // follow just this point's shape back to its seed
+}
+
+data Shape { at: (Int, Int) }
+
 Action is cli.Cli
+Ancestry is cli.Cli { at as "--at ANGLE ANGLE" }
+Shape is cli.Cli { at as "--at ANGLE ANGLE" }
 
 Work is cli.Cli {
   calculator as "--calculator PROGRAM", timeout as "--timeout DURATION"
@@ -80,10 +91,41 @@ fn work(scan_folder: ScanFolder, options: Work) {
   Console.print(summary)
 }
 
+fn print_lines(lines: [Text]) {
+  for line in lines { Console.print(line) }
+}
+
 fn show_status(scan_folder: ScanFolder) -> u8 {
   replay = scan_folder.read()
-  Console.print(reports.summary(replay.scan))
+  print_lines(reports.status(replay.scan))
   if replay.scan.is_finished() { 0 } else { in_progress }
+}
+
+fn read_results(scan_folder: ScanFolder) -> Scan {
+  replay = scan_folder.read()
+  if not replay.scan.is_finished() {
+    Log.line("anglescan: the scan isn't finished, so this may change")
+  }
+
+  replay.scan
+}
+
+fn best_at(state: Scan, angles: (Int, Int)) -> Win {
+  point = Point(angles.0, angles.1)
+  if not state.plan.grid.has(point) { fail error.other("{point} isn't on the grid") }
+  state.best.get(point) else fail error.other("{point} has no result")
+}
+
+fn show_ancestry(scan_folder: ScanFolder, options: Ancestry) {
+  state = read_results(scan_folder)
+  angles = options.at else return print_lines(reports.family_tree(state))
+  print_lines(reports.ancestry(state, best_at(state, angles).point))
+}
+
+fn show_shape(scan_folder: ScanFolder, options: Shape) {
+  win = best_at(read_results(scan_folder), options.at)
+  shape = scan_folder.read_shape(:run(win.run))
+  io.with_stdout(add => add(shape))
 }
 
 fn run(action: Action) -> u8 {
@@ -91,6 +133,9 @@ fn run(action: Action) -> u8 {
     :init(top, options) => init(ScanFolder { top: top.path() }, options)
     :work(top, options) => work(ScanFolder { top: top.path() }, options)
     :status(top) => return show_status(ScanFolder { top: top.path() })
+    :grid(top) => print_lines(reports.energy_grid(read_results(ScanFolder { top: top.path() })))
+    :ancestry(top, options) => show_ancestry(ScanFolder { top: top.path() }, options)
+    :shape(top, options) => show_shape(ScanFolder { top: top.path() }, options)
   }
 
   0

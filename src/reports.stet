@@ -1,5 +1,6 @@
 // What the commands print about a scan.
-import ./scan { Attempt, Plan, Scan }
+import ./grid { Point }
+import ./scan { Attempt, Plan, Scan, ShapeId, Win }
 
 pub fn describe(plan: Plan, attempt: Attempt) -> LogLine {
   match attempt.source {
@@ -15,4 +16,68 @@ pub fn summary(state: Scan) -> Text {
   } else {
     "in progress: {solved}, with {state.running.size} running and {state.owed.size} owed"
   }
+}
+
+// The summary, and whatever the scan may be waiting for.
+pub fn status(state: Scan) -> List<Text> {
+  var lines: List<Text> = [summary(state)]
+  for run in state.running.values().sorted_by(run => run.id) {
+    worker: LogLine = "{run.worker}"
+    lines.push("run {run.id}: {describe(state.plan, run.attempt)}: claimed by {worker}")
+  }
+
+  for attempt, count in state.breakdowns {
+    if not state.owed.has(attempt) { continue }
+    breakdowns = count.with_noun("breakdown", "breakdowns")
+    lines.push("owed after {breakdowns}: {describe(state.plan, attempt)}")
+  }
+
+  lines
+}
+
+// CSV, with a row for each first angle and a column for each second one.
+pub fn energy_grid(state: Scan) -> List<Text> {
+  columns = grid.angles(state.plan.grid.second_step)
+  var lines: List<Text> = ["angle," + columns.map(second => "{second}").join(",")]
+  for first in grid.angles(state.plan.grid.first_step) {
+    cells = columns.map(second => {
+      if state.best.get(Point { first, second }) is some(win) { "{win.energy}" } else { "" }
+    })
+
+    lines.push("{first},{cells.join(",")}")
+  }
+
+  lines
+}
+
+const ancestry_header = "shape,first_angle,second_angle,energy,parent,standing"
+
+// CSV, with a row for each seed and each shape that was ever a point's best. Parents come first.
+pub fn family_tree(state: Scan) -> List<Text> {
+  var lines: List<Text> = [ancestry_header]
+  for index in 0..state.plan.seeds.size { lines.push(seed_row(state.plan, index)) }
+  for _, win in state.wins { lines.push(win_row(state, win)) }
+  lines
+}
+
+// The rows of the family tree that lead from one point's best shape back to its seed.
+pub fn ancestry(state: Scan, point: Point) -> List<Text> {
+  var lines: List<Text> = [ancestry_header]
+  for win in state.ancestry(point) {
+    lines.push(win_row(state, win))
+    if win.parent is :seed(index) { lines.push(seed_row(state.plan, index)) }
+  }
+
+  lines
+}
+
+fn seed_row(plan: Plan, index: Int) -> Text {
+  point = plan.seeds[index].point
+  "{ShapeId.seed(index).label()},{point.first},{point.second},,,seed"
+}
+
+fn win_row(state: Scan, win: Win) -> Text {
+  shape = ShapeId.run(win.run).label()
+  standing = if state.best[win.point] == win { "best" } else { "beaten" }
+  "{shape},{win.point.first},{win.point.second},{win.energy},{win.parent.label()},{standing}"
 }

@@ -21,6 +21,13 @@ pub data Run { id: RunId, attempt: Attempt, start: ShapeId, worker: Text }
 pub type RunId = Int
 pub type ShapeId = seed(Int) | run(RunId)
 
+pub fn ShapeId.label(self) -> Text {
+  match self {
+    :seed(index) => "seed-{index}"
+    :run(id) => "run-{id}"
+  }
+}
+
 pub type Outcome =
   | solved(Energy)
   | no_result   // The calculator's answer is that this attempt leads nowhere.
@@ -35,7 +42,7 @@ pub type Scan {
   pub readonly plan: Plan,
   pub readonly best: Map<Point, Win> = Map(),
   // Beaten ones are kept too, since they may be the ancestors of others.
-  wins: Map<RunId, Win> = Map(),
+  pub readonly wins: Map<RunId, Win> = Map(),
   pub readonly owed: Set<Attempt>,
   pub readonly running: Map<RunId, Run> = Map(),
   pub readonly run_count: Int = 0,
