@@ -1,7 +1,12 @@
 // These tests run the real main on a simulated machine.
+import exec { Script }
 import io
 import tasks
-import server/scenarios { CommandResult, check_all_or_nothing, check_concurrent, run_command }
+import server/scenarios {
+  CommandResult, check_all_or_nothing, check_concurrent, read_file, remove_file, run_command,
+  start_command, wait, write_file,
+}
+import ./journal
 
 // A calculator that takes ten seconds. Its shapes are just their own energies, and it leaves them
 // as they are, so the lowest seed should win everywhere.
@@ -148,5 +153,90 @@ test "results say so if the scan isn't finished" with scenarios {
       == CommandResult { exit_code: 1, stderr: "{warning}anglescan: (0, 0) has no result\n" }
     expect run_command("ancestry scan --at 120 0")
       == CommandResult { exit_code: 1, stderr: "{warning}anglescan: (120, 0) isn't on the grid\n" }
+  })
+}
+
+table Breakage | script: Script     | message: Str {
+  exits        | Script { code: 7 } | "exited with 7"
+  says_nothing | Script {}          | "no such file"
+  hangs        | Script { steps: [:sleep(24h)], ignores_signals: true } | "timed out"
+}
+
+test "a broken calculator stops its worker, and uses up no attempt" with scenarios {
+  with_scan("--seed low 0 0 --step 180", () => {
+    breakage = each(Breakage.all)
+    Exec.register("broken", breakage.script)
+    ended = run_command("work scan --calculator broken --timeout 1m")
+    expect ended.exit_code == 1 and ended.stdout == "" and ended.stderr.contains(breakage.message)
+    expect run_command("status scan").stdout.lines() == [
+      "in progress: 0 of 4 points have an energy, with 0 running and 1 owed",
+      "owed after 3 breakdowns: (0, 0) from low",
+    ]
+    expect run_command(work_command).stdout
+      == "finished: 4 of 4 points have an energy, after 12 runs\n"
+  })
+}
+
+test "a slow run keeps its claim, and a dead worker's is taken over" with scenarios {
+  with_scan("--seed low 0 0 --step 180", () => {
+    Exec.register("slow", Script { steps: [:sleep(24h)] })
+    slow = start_command("work scan --calculator slow")
+    wait(1s)
+    idle = start_command(work_command)
+    wait(10m)
+    expect idle.exit_code() is none and idle.stderr() == ""
+    status = run_command("status scan")
+    expect status.exit_code == 3
+    expect status.stdout.contains("1 running and 0 owed\nrun 1: (0, 0) from low: claimed by ")
+
+    slow.signal(each(:kill, :term, :int))
+    expect idle.wait_for_exit(10m) == 0
+    expect idle.stdout() == "finished: 4 of 4 points have an energy, after 10 runs\n"
+    expect slow.exit_code() is some(code) and code != 0 and slow.stdout() == ""
+  })
+}
+
+test "a worker whose claim was removed can't report" with scenarios {
+  with_scan("--seed low 0 0 --step 180", () => {
+    robbed = start_command(work_command)
+    wait(1s)
+    remove_file("scan/claims/1")
+    expect run_command(work_command).stdout
+      == "finished: 4 of 4 points have an energy, after 10 runs\n"
+    expect robbed.stderr() == "anglescan: run 1 lost its claim, so its answer wasn't recorded\n"
+  })
+}
+
+test "a damaged journal is refused, and left as it is" with scenarios {
+  with_scan("--seed low 0 0 --step 180", () => {
+    expect run_command(work_command).exit_code == 0
+    damaged = (read_file("scan/journal") else panic("init made it")).replace("-2.0", "-3.0")
+    write_file("scan/journal", damaged)
+    for command in [work_command, "status scan", "grid scan"] {
+      expect run_command(command) == failure("line 3 of the journal is damaged")
+    }
+
+    expect read_file("scan/journal") == damaged
+  })
+}
+
+fn saved_scan() -> Scan {
+  journal.Replay(read_file("scan/journal") else panic("init made it")).scan
+}
+
+test "whatever fails while workers run, another finishes with the right results" with scenarios {
+  set_time_limit(120s)
+  with_scan("--seed high 0 0 --seed low 180 180 --step 180", () => {
+    workers = simulate(() => tasks.map_index(2, _ => run_command(work_command)))
+    before = saved_scan()
+    if workers.any(ended => ended.exit_code == 0) { expect before.is_finished() }
+
+    expect run_command(work_command).exit_code == 0
+    after = saved_scan()
+    expect after.is_finished() and after.best.size == 4
+    for id, win in before.wins { expect after.wins.get(id) == win }
+    for _, win in after.best {
+      expect win.energy == -2 and read_file("scan/shapes/run-{win.run}") == "-2"
+    }
   })
 }
