@@ -1,0 +1,1 @@
+180 180 180

@@ -1,0 +1,50 @@
+#!/bin/sh
+# Tests what only the real kernel shows: locks, signals and trees of processes.
+set -eu
+
+fail() { echo "$*"; exit 1; }
+
+# This calculator never answers. Its helper leaves the process group, and ignores SIGTERM.
+cat > stuck <<'END'
+#!/bin/sh
+setsid sh -c 'trap "" TERM; echo $$ > helper; exec sleep 60' &
+wait
+END
+
+# This one notes whether the helper is still alive.
+cat > quick <<'END'
+#!/bin/sh
+if kill -0 "$(cat helper)"; then touch overlapped; fi
+echo none > "$1/energy"
+END
+
+chmod +x stuck quick
+echo shape > seed
+
+for signal in KILL TERM; do
+  rm -rf scan helper
+  "$PROGRAM" init scan --seed seed 0 0
+  "$PROGRAM" work scan --calculator ./stuck --max-breakdowns 1 &
+  first=$!
+  timeout 30 sh -c 'until [ -s helper ]; do sleep 0.05; done'
+
+  timeout 50 "$PROGRAM" work scan --calculator ./quick > summary &
+  second=$!
+  sleep 0.3
+  [ ! -s summary ] || fail "the scan was declared finished while an attempt was running"
+
+  kill -s "$signal" "$first"
+  code=0
+  wait "$first" || code=$?
+  [ "$(kill -l "$code")" = "$signal" ] || fail "after SIG$signal, the worker exited with $code"
+  wait "$second"
+  grep -qx 'finished: 0 of 576 points have an energy, after 2 runs' summary || fail "$(cat summary)"
+  [ ! -e overlapped ] || fail "after SIG$signal, the attempt was taken over while it still ran"
+done
+
+# A worker with no calculator gives up, and leaves the attempt for one that has.
+"$PROGRAM" init other --seed seed 0 0
+code=0
+"$PROGRAM" work other --calculator ./missing || code=$?
+[ "$code" = 1 ] || fail "a missing calculator gave exit code $code"
+"$PROGRAM" status other | grep -q '0 running and 1 owed' || fail "the attempt was lost"
