@@ -21,6 +21,7 @@ pub fn Calculator.run(self, folder: Path, start: [u8], point: Point, held: io.Fi
   io.make_folders(folder, durable: false)
   io.save("{folder}/start", start, durable: false)
   io.save("{folder}/angles", "{point.first} {point.second}\n", durable: false)
+  io.save("{folder}/log", "", durable: false)  // If exec made it, colleagues couldn't read it.
 
   lock_copy = match Exec.from_file(held.handle, 0) {
     :ok(descriptor) => descriptor

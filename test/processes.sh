@@ -42,6 +42,8 @@ for signal in KILL TERM; do
   [ ! -e overlapped ] || fail "after SIG$signal, the attempt was taken over while it still ran"
 done
 
+[ "$(stat -c %a scan/runs/1/log)" = "$(stat -c %a seed)" ] || fail "the log ignores the umask"
+
 # A worker with no calculator gives up, and leaves the attempt for one that has.
 "$PROGRAM" init other --seed seed 0 0
 code=0
