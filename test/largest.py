@@ -1,0 +1,59 @@
+#!/usr/bin/env python3
+"""Runs each command on the finest grid, 360 by 360, with half a million runs behind it.
+
+Running that many calculators would take too long, so this writes all but the last few of their
+journal lines itself."""
+import os
+import subprocess
+import zlib
+from collections import deque
+from pathlib import Path
+
+LEFT_TO_DO = 200
+
+
+def output(*arguments):
+    return subprocess.check_output([os.environ["PROGRAM"], *arguments], text=True, timeout=120)
+
+
+def point_json(point):
+    return '{"first":%d,"second":%d}' % point
+
+
+def neighbors(point):
+    for across, down in [(1, 0), (-1, 0), (0, 1), (0, -1)]:
+        yield ((point[0] + across + 179) % 360 - 179, (point[1] + down + 179) % 360 - 179)
+
+
+def events():
+    owed, solved = deque([((0, 0), '{"seed":0}')]), set()
+    run_count = 4 * 360 * 360 + 1 - LEFT_TO_DO
+    for run in range(1, run_count + 1):
+        point, source = owed.popleft()
+        attempt = '{"point":%s,"source":%s}' % (point_json(point), source)
+        yield '{"started":{"run":%d,"attempt":%s,"worker":"w"}}' % (run, attempt)
+        yield '{"ended":{"run":%d,"outcome":{"solved":-1}}}' % run
+        if point in solved:
+            continue
+        solved.add(point)
+        owed.extend((other, '{"neighbor":%s}' % point_json(point)) for other in neighbors(point))
+        if run > run_count - 5 * LEFT_TO_DO:  # Only the latest shapes will be needed.
+            Path(f"scan/shapes/run-{run}").write_text("-1")
+
+
+Path("seed").write_text("-1")
+Path("flat").write_text('#!/bin/sh\ncd "$1" && cp start shape && cp start energy\n')
+Path("flat").chmod(0o755)
+output("init", "scan", "--seed", "seed", "0", "0", "--step", "1")
+with open("scan/journal", "ab") as journal:
+    for number, event in enumerate(events(), 2):
+        line = f"{number} {event}".encode()
+        journal.write(b"%08x %s\n" % (zlib.crc32(line), line))
+
+summary = "finished: 129600 of 129600 points have an energy, after 518,401 runs\n"
+assert output("work", "scan", "--calculator", "./flat") == summary
+assert output("status", "scan") == summary
+assert output("grid", "scan").count("-1.000000000") == 360 * 360
+assert output("ancestry", "scan").count(",best") == 360 * 360
+assert output("ancestry", "scan", "--at", "170", "170").count(",best") == 341
+assert output("shape", "scan", "--at", "180", "180") == "-1"
