@@ -60,11 +60,10 @@ fn Worker.find_work(edit self) -> Next {
   }
 
   var turn = @replica.begin_turn()
-  for id in @replica.replay.scan.running.keys() {
-    if @scan_folder.is_claimed(id) { continue }
+  abandoned = @replica.replay.scan.running.keys().filter(id => not @scan_folder.is_claimed(id))
+  for id in abandoned {
     @replica.record(edit turn, :ended(Ended { run: id, outcome: :unanswered }))
     @scan_folder.remove_claim(id)
-    Log.line("run {id}: its worker is gone, so its attempt is owed again")
   }
 
   next: Next = if @replica.replay.scan.next_attempt() is some(attempt) {
@@ -80,6 +79,12 @@ fn Worker.find_work(edit self) -> Next {
   }
 
   @replica.end_turn(turn)
+
+  // Printing may block, so in the turn it could hold up every worker.
+  for id in abandoned {
+    Log.line("run {id}: its worker is gone, so its attempt is owed again")
+  }
+
   next
 }
 
