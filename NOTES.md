@@ -12,3 +12,19 @@
 4. No attempt is lost: it's owed or running until a calculator answers it, even if its worker is killed or the power fails.
 5. No two workers are given the same owed attempt.
 6. Each calculation starts from a seed or from a neighbor's best shape, and every winning shape can be traced back to a seed.
+
+## Other rules
+- A step is a whole number of degrees that divides 360, up to 180. The grid's angles are its multiples, and are shown from above -180 up to 180. Any spelling is accepted, so 270 is -90.
+- `init` makes a new folder, and refuses one that exists, a seed that's off the grid and an empty seed. The plan can't be changed afterward. A worker that starts before `init` fails.
+- Energies are rounded to nine decimal places. One beyond ±4,000,000,000, or an empty shape, is a breakdown.
+- Of two equal results, the earlier keeps the point. An improvement of exactly the tolerance reopens nothing.
+- If a point improves twice before a neighbor has been tried from it, that's one attempt, from the later shape.
+- Seeds are tried first, and then the attempts that start from the lowest energy. Those that have broken down go last, and a run whose worker was stopped or killed counts as such.
+- A scan can finish with points that have no energy, if the calculator answered `none`. Their cells in the grid are empty.
+- `grid`, `shape` and `ancestry` work during a scan, and say on standard error that it isn't finished.
+- `status` shows a dead worker's run as running until another worker notices it. A suspended worker keeps its claim, and one that's suspended while it writes to the journal holds up the rest.
+- A calculator that's stopped gets SIGTERM, and SIGKILL five seconds later. One that leaves a process running for five seconds after it exits has broken down.
+- A bad last line in the journal is taken for a crash's, and its work is done again. Any other damage stops every command.
+- Nothing in `runs/` is cleaned up. It can be deleted whenever no worker is running.
+- Files follow the umask, so several users can share a scan if theirs lets the group write.
+- A wrong command line exits with 2, and any other failure with 1.
