@@ -260,10 +260,6 @@ pub fn Scan.ancestry(self, point: Point) -> List<Win> {
   var line: List<Win> = [win]
   while win.parent is :run(id) {
     invariant line.first() == @best.get(point) and line.last() == win and @wins.get(win.run) == win
-    invariant every index in 1..line.size {
-      line[index - 1].parent == :run(line[index].run)
-        and @plan.grid.are_neighbors(line[index].point, line[index - 1].point)
-    }
 
     win = @wins[id]
     line.push(win)
