@@ -224,10 +224,11 @@ fn saved_scan() -> Scan {
   journal.Replay(read_file("scan/journal") else panic("init made it")).scan
 }
 
-test "whatever fails while workers run, another finishes with the right results" with scenarios {
-  set_time_limit(120s)
+fn run_two_workers() -> List<CommandResult> { tasks.map_index(2, _ => run_command(work_command)) }
+
+fn check_recovery(run_with_faults: fn() -> List<CommandResult>) {
   with_scan("--seed high 0 0 --seed low 180 180 --step 180", () => {
-    workers = simulate(() => tasks.map_index(2, _ => run_command(work_command)))
+    workers = run_with_faults()
     before = saved_scan()
     if workers.any(ended => ended.exit_code == 0) { expect before.is_finished() }
 
@@ -239,4 +240,15 @@ test "whatever fails while workers run, another finishes with the right results"
       expect win.energy == -2 and read_file("scan/shapes/run-{win.run}") == "-2"
     }
   })
+}
+
+test "whatever fails while workers run, another finishes with the right results" with scenarios {
+  set_time_limit(120s)
+  check_recovery(() => simulate(() => run_two_workers()))
+}
+
+test "a line whose sync failed isn't built on, even if the first cut fails too" with scenarios {
+  faults = "error(Disk.sync_yielding, 62, failed(other)), "
+    + "error(Disk.truncate_and_reopen, 1, failed(other)), order(3633099808)"
+  check_recovery(() => simulate(replay: faults, () => run_two_workers()))
 }

@@ -37,7 +37,12 @@ pub fn Replica.record(edit self, edit turn: Turn, event: Event) {
   claim if succeeds { io.Appender.sync returned _ }
 
   turn.log.add(@replay.add(event))
-  turn.log.sync()
+  turn.log.sync() catch e {
+    // The line would still read back, and others would build on it. The failed sync has tried to
+    // cut it off, but that may have failed too.
+    turn.log.cut_to(turn.log.synced_size)
+    fail e
+  }
 }
 
 pub fn Replica.end_turn(edit self, take turn: Turn) { @bookmark = (take turn.log).into_bookmark() }
