@@ -4,6 +4,7 @@
 - **Is a result recorded if it's lower, but within the tolerance?** Here it is, with its shape, so a point always has the lowest energy that was reported for it. It reopens nothing.
 - **Do small improvements add up?** Here they don't: each is measured from the point's recorded energy. So a point can creep down by more than the tolerance in all without reopening its neighbors.
 - **Does an attempt whose calculator crashed count as done?** Here it stays owed, so that one broken machine can't use up the scan's attempts. Only the calculator can say that an attempt has no result.
+- **May a power cut leave more than one bad line?** Here that's damage, even at the journal's end, since it can't be told from losing results that were saved. So on a file system that shows old bytes after a crash, a scan may stop until the rubbish is deleted.
 
 ## Rules that must always hold
 1. A point's recorded energy never rises, whatever order results arrive in.
@@ -24,7 +25,7 @@
 - `grid`, `shape` and `ancestry` work during a scan, and say on standard error that it isn't finished.
 - `status` shows a dead worker's run as running until another worker notices it. A suspended worker keeps its claim, and one that's suspended while it writes to the journal holds up the rest.
 - A calculator that's stopped gets SIGTERM, and SIGKILL five seconds later. One that leaves a process running for five seconds after it exits has broken down.
-- A bad last line in the journal is taken for a crash's, and its work is done again. Any other damage stops every command, and names its line. To go on, stop the workers, and delete that line and all after it.
+- A bad last line in the journal is taken for a crash's, and its work is done again. Any other damage stops every command, and names its line. That includes a bad line with even one byte after it, and a last line that's plainly several run together. To go on, stop the workers, and delete that line and all after it.
 - Nothing in `runs/` is cleaned up. It can be deleted whenever no worker is running.
 - Files follow the umask, so several users can share a scan if theirs lets the group write.
 - A wrong command line exits with 2, and any other failure with 1.

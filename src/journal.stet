@@ -9,6 +9,9 @@ import crc
 import json { Json }
 import ./scan { Attempt, Outcome, Plan, RunId, Scan }
 
+// A checksum and a line number, each with its space.
+const max_header_size = 8 + 1 + 19 + 1
+
 pub type Event = started(Started) | ended(Ended)
 
 // The run's number follows from its place in the journal, and is written for people who read it.
@@ -41,20 +44,23 @@ pub fn Replay.new(contents: [u8]) -> Replay {
 
 // Takes the rest of the journal, from `size` to its end.
 pub fn Replay.read_on(edit self, added: [u8]) {
-  var rest = added, is_torn = false
+  var rest = added
   while rest.cut('\n') is (line, some(after)) {
+    if after.is_empty() and is_torn(line) { return }
     rest = after
-    (number, body) = unframe(line) else {
-      is_torn = true
-      continue
-    }
-
     damaged = Damaged { line_number: @line_count + 1 }
-    if is_torn or number != @line_count + 1 { fail damaged }
+    (number, body) = unframe(line) else fail damaged
+    if number != @line_count + 1 { fail damaged }
     apply(edit @scan, json.decode_saved<Event>(body)) catch _ { fail damaged }
     @size += line.size + 1
     @line_count += 1
   }
+}
+
+// Whether a crash could have left this as the last line. If another line's JSON begins in it, then
+// it's several that have lost their line breaks, and all but the last of those had been saved.
+fn is_torn(line: [u8]) -> Bool {
+  unframe(line) is none and not line[min(line.size, max_header_size)..].contains(` {"`)
 }
 
 // Applies a new event, and returns the line that has to be added to the journal for it.

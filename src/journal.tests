@@ -32,14 +32,78 @@ test "a line that's cut short is ignored, and is read once it's whole" {
 }
 
 test "rubbish that a power cut left at the end is ignored" {
-  expect Replay(sample() + each("\0\0\0", "\0\0 6 \{}\n", "a\nb")) == Replay(sample())
+  expect Replay(sample() + each("\0\0\0", "\0\0 6 \{}\n", "\n")) == Replay(sample())
 }
 
-test "a changed byte before the last line is refused" {
-  var contents = sample().into_bytes()
-  before_last = contents.size - sample().lines()[4].size - 2
-  contents[each(0..before_last)] ^= 1
-  expect Replay(contents) fails Damaged { .. }
+test "a bad line that has anything after it is refused" {
+  expect Replay(sample() + each("a\nb", "a\nb\n", "\n\n")) fails Damaged { line_number: 6 }
+}
+
+test "a changed byte is refused, unless it's in the last line" {
+  text = sample()
+  last_start = text.size - text.lines()[4].size - 1
+  at = each(0..text.size)
+  var contents = copy text.bytes
+  contents[at] ^= 1
+  if at < last_start {
+    expect Replay(contents) fails Damaged { line_number }
+      and line_number == text[..at].count("\n") + 1
+  } else {
+    expect Replay(contents) == Replay(text[..last_start])
+  }
+}
+
+test "zeros that run several lines into the last are refused" {
+  text = sample()
+  last_start = text.size - text.lines()[4].size - 1
+  start = each(0..last_start)
+  var contents = copy text.bytes
+  for at in start..last_start { contents[at] = 0 }
+  expect Replay(contents) fails Damaged { line_number }
+    and line_number == text[..start].count("\n") + 1
+}
+
+// The numbers choose a line, counting back from the last.
+type Harm = spoil(u8) | remove(u8) | repeat(u8) | add_blank(u8) | add_return(u8)
+
+fn Harm.apply(self, edit lines: List<Text>) {
+  :spoil(back) | :remove(back) | :repeat(back) | :add_blank(back) | :add_return(back) = self
+  if lines.is_empty() { return }
+  at = lines.size - 1 - back % lines.size
+  match self {
+    :spoil(_) => lines[at] = "?" + lines[at]
+    :remove(_) => _ = lines.remove(at)
+    :repeat(_) => lines.insert(at, copy lines[at])
+    :add_blank(_) => lines.insert(at + 1, "")
+    :add_return(_) => lines[at].add("\r")
+  }
+}
+
+fn joined(lines: [Text]) -> Text { lines.map(line => "{line}\n").join("") }
+
+type Harms = List<Harm> where it.size <= 4
+
+test "however many lines are harmed, only a bad last one is let off" (harms: Harms, is_cut: Bool) {
+  written = sample().lines().map(line => "{line}")
+  var lines = copy written
+  for harm in harms { harm.apply(edit lines) }
+  var intact = 0
+  while lines.get(intact) is some(line) and written.get(intact) == line { intact += 1 }
+
+  // A whole line in the wrong place isn't something that a crash leaves.
+  torn_end = if is_cut { "0123" } else { "" }
+  is_let_off = match lines[intact..] {
+    [] => true
+    [last] => not written.has(last) and not is_cut
+    else => false
+  }
+
+  contents = joined(lines) + torn_end
+  if intact > 0 and is_let_off {
+    expect Replay(contents) == Replay(joined(written[..intact]))
+  } else {
+    expect Replay(contents) fails Damaged { line_number } and line_number == intact + 1
+  }
 }
 
 test "a line that's missing or repeated is refused" {

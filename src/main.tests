@@ -207,22 +207,61 @@ test "a worker whose claim was removed can't report" with scenarios {
   })
 }
 
+fn journal_text() -> Text { read_file("scan/journal") else panic("init made it") }
+
+const every_command: List<Text> = [
+  work_command,
+  "status scan",
+  "grid scan",
+  "ancestry scan",
+  "shape scan --at 0 0",
+]
+
 test "a damaged journal is refused, and left as it is" with scenarios {
   with_scan("--seed low 0 0 --step 180", () => {
     expect run_command(work_command).exit_code == 0
-    damaged = (read_file("scan/journal") else panic("init made it")).replace("-2.0", "-3.0")
+    text = journal_text()
+    (damaged, line_number) = each(
+      (text.replace("-2.0", "-3.0"), 3),
+      (text.replace(`"run":9`, `"run":0`), 18),  // These are the last two lines.
+    )
+
     write_file("scan/journal", damaged)
-    for command in [work_command, "status scan", "grid scan"] {
-      expect run_command(command) == failure("line 3 of the journal is damaged")
+    for command in every_command {
+      expect run_command(command) == failure("line {line_number} of the journal is damaged")
     }
 
-    expect read_file("scan/journal") == damaged
+    expect journal_text() == damaged
+
+    // This is the cure that NOTES.md gives.
+    write_file("scan/journal", damaged.lines()[..line_number - 1].join("\n") + "\n")
+    expect run_command(work_command).stdout.starts_with("finished: 4 of 4 points")
   })
 }
 
-fn saved_scan() -> Scan {
-  journal.Replay(read_file("scan/journal") else panic("init made it")).scan
+test "damage stops a worker that's already running" with scenarios {
+  with_scan("--seed low 0 0 --step 180", () => {
+    running = start_command(work_command)
+    wait(15s)
+    damaged = journal_text().replace("-2.0", "-3.0") + each("", "more")
+    write_file("scan/journal", damaged)
+    expect running.wait_for_exit(1m) == 1
+    expect running.stderr().ends_with("anglescan: line 3 of the journal is damaged\n")
+    expect journal_text() == damaged
+  })
 }
+
+test "a bad last line's work is done again" with scenarios {
+  with_scan("--seed low 0 0 --step 180", () => {
+    expect run_command(work_command).exit_code == 0
+    write_file("scan/journal", journal_text().replace(`"ended":{"run":9`, `"ended":{"run":0`))
+    expect run_command("status scan").exit_code == 3
+    expect run_command(work_command).stdout
+      == "finished: 4 of 4 points have an energy, after 10 runs\n"
+  })
+}
+
+fn saved_scan() -> Scan { journal.Replay(journal_text()).scan }
 
 fn run_two_workers() -> List<CommandResult> { tasks.map_index(2, _ => run_command(work_command)) }
 
