@@ -62,6 +62,11 @@ pub type Scan {
   claim every method {
     every point, was in old @best { @best.get(point) is some(now) and now.energy <= was.energy }
   }
+  // The plan never changes, and nor does a win that an ancestry may name.
+  claim every method { @plan == old @plan }
+  claim every method {
+    every id, win in old @wins { @wins.get(id) == win }
+  }
   // A finished scan stays finished, with the same results.
   claim every method {
     if (old self).is_finished() { @is_finished() and @best == old @best }
@@ -93,9 +98,11 @@ spec fn is_parent(
 }
 
 pub fn Scan.new(take plan: Plan) -> Scan {
-  claim result.best.is_empty() and result.running.is_empty()
-  claim every index, seed in result.plan.seeds {
-    result.owed.has(Attempt { point: seed.point, source: :seed(index) })
+  claim result.plan == old plan and result.run_count == 0
+  claim result.best.is_empty() and result.wins.is_empty() and result.running.is_empty()
+  claim every attempt: Attempt {
+    result.owed.has(attempt)
+      == (attempt.source is :seed(index) and result.plan.has_seed(index, attempt.point))
   }
 
   var owed = Set<Attempt>()
@@ -137,12 +144,19 @@ pub fn Scan.start_run(edit self, attempt: Attempt, worker: Str) {
     @owed.has(other) == ((old @owed).has(other) and other != attempt)
   }
 
+  // It adds just one run, under a number that has never been used.
   claim every id, run in old @running { @running.get(id) == run }
+  claim every id, _ in @running { (old @running).has(id) or id == @run_count }
   claim if succeeds {
-    @running.get((old self).next_run_id()) is some(run)
+    @run_count == old @run_count + 1
+      and @running.get(@run_count) is some(run)
       and run.attempt == attempt
+      and run.worker == worker
       and @starts_from_best(run)
   }
+
+  // It leaves the results alone.
+  claim identical(@best, old @best) and identical(@wins, old @wins)
 
   if not @owed.has(attempt) { fail Refusal.not_owed }
   start: ShapeId = match attempt.source {
@@ -172,7 +186,7 @@ pub fn Scan.is_new_best(self, point: Point, found: Energy) -> Bool {
 pub fn Scan.end_run(edit self, id: RunId, outcome: Outcome) {
   claim succeeds == (old @running).has(id)
   claim if fails { identical(self, old self) }
-  claim not @running.has(id)
+  claim not @running.has(id) and @run_count == old @run_count
   claim every other: RunId {
     other == id or @running.get(other) == (old @running).get(other)
   }
@@ -190,6 +204,11 @@ pub fn Scan.end_run(edit self, id: RunId, outcome: Outcome) {
     every point: Point {
       @best.get(point) == (old self).best_after(run, outcome, point)
     }
+  }
+
+  // The only win that it may add is this run's, if that's now its point's best.
+  claim every other, win in @wins {
+    (old @wins).has(other) or (other == id and @best.get(win.point) == win)
   }
 
   run = @running.get(id) else fail Refusal.not_running
