@@ -31,6 +31,8 @@ pub fn Point.new(first: Int, second: Int) -> Point {
 
 // The angles along one axis, in rising order.
 pub fn angles(step: Step) -> List<Angle> {
+  claim every angle: Angle { result.has(angle) == (angle % step == 0) }
+
   var found = List<Angle>()
   for degrees in -179..=180 {
     if degrees % step == 0 { found.push(degrees) }
@@ -56,6 +58,9 @@ pub spec fn Grid.are_neighbors(self, a: Point, b: Point) -> Bool {
 // With a step of 180, both ways around lead to the same point, which is then listed twice.
 pub fn Grid.neighbors(self, point: Point) -> List<Point> {
   claim every other: Point { result.has(other) == @are_neighbors(point, other) }
+  claim if @has(point) {
+    every other in result { @has(other) and other != point }
+  }
 
   [
     Point(point.first - @first_step, point.second),

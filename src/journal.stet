@@ -36,8 +36,8 @@ pub fn Replay.new(contents: [u8]) -> Replay {
   damaged = Damaged { line_number: 1 }
   (line, some(rest)) = contents.cut('\n') else fail damaged
   some((1, body)) = unframe(line) else fail damaged
-  plan = json.decode_saved<Plan>(body) catch _ { fail damaged }
-  var replay = Replay { scan: Scan(plan), size: line.size + 1, line_count: 1 }
+  state = Scan(json.decode_saved<Plan>(body)) catch _ { fail damaged }
+  var replay = Replay { scan: state, size: line.size + 1, line_count: 1 }
   replay.read_on(rest)
   replay
 }

@@ -113,6 +113,12 @@ test "a line that's missing or repeated is refused" {
   expect Replay("") fails Damaged { line_number: 1 }
 }
 
+test "a plan with a seed that's off its grid is damage" {
+  plan = json.encode(Replay(sample()).scan.plan)
+  expect Replay(frame(1, plan)) succeeds
+  expect Replay(frame(1, plan.replace(`"first":0`, `"first":45`))) fails Damaged { line_number: 1 }
+}
+
 test "an event that the rules refuse is damage" {
   event = Event.ended(Ended { run: 9, outcome: :no_result })
   expect Replay(sample() + frame(6, json.encode(event))) fails Damaged { line_number: 6 }

@@ -36,7 +36,7 @@ pub type Outcome =
 // A result that was its point's lowest when it arrived.
 pub data Win { run: RunId, point: Point, energy: Energy, parent: ShapeId }
 
-pub type Refusal = not_owed | not_running
+pub type Refusal = off_grid | not_owed | not_running
 
 pub type Scan {
   pub readonly plan: Plan,
@@ -52,6 +52,10 @@ pub type Scan {
   claim every id, run in @running { run.id == id and id <= @run_count }
   claim every id, win in @wins { win.run == id and id <= @run_count and not @running.has(id) }
   claim every point, win in @best { win.point == point and @wins.get(win.run) == win }
+  // Each attempt, and so each result, is at a point of the grid.
+  claim every attempt in @owed { @plan.grid.has(attempt.point) }
+  claim every _, run in @running { @plan.grid.has(run.attempt.point) }
+  claim every _, win in @wins { @plan.grid.has(win.point) }
   // Each attempt has a shape to start from.
   claim every attempt in @owed { has_source(@plan, @best, attempt) }
   claim every _, run in @running { has_source(@plan, @best, run.attempt) }
@@ -98,13 +102,20 @@ spec fn is_parent(
 }
 
 pub fn Scan.new(take plan: Plan) -> Scan {
-  claim result.plan == old plan and result.run_count == 0
-  claim result.best.is_empty() and result.wins.is_empty() and result.running.is_empty()
-  claim every attempt: Attempt {
-    result.owed.has(attempt)
-      == (attempt.source is :seed(index) and result.plan.has_seed(index, attempt.point))
+  claim succeeds == every seed in (old plan).seeds { (old plan).grid.has(seed.point) }
+  claim if succeeds { result.plan == old plan and result.run_count == 0 }
+  claim if succeeds {
+    result.best.is_empty() and result.wins.is_empty() and result.running.is_empty()
   }
 
+  claim if succeeds {
+    every attempt: Attempt {
+      result.owed.has(attempt)
+        == (attempt.source is :seed(index) and result.plan.has_seed(index, attempt.point))
+    }
+  }
+
+  if not plan.seeds.all(seed => plan.grid.has(seed.point)) { fail Refusal.off_grid }
   var owed = Set<Attempt>()
   for index, seed in plan.seeds {
     owed.add(Attempt { point: seed.point, source: :seed(index) })
@@ -236,6 +247,16 @@ fn Scan.reopens(self, point: Point, found: Energy) -> Bool {
 }
 
 fn owe_neighbors(edit owed: Set<Attempt>, layout: Grid, center: Point) {
+  claim every attempt: Attempt {
+    owed.has(attempt)
+      == ((old owed).has(attempt)
+        or (attempt.source == :neighbor(center) and layout.are_neighbors(center, attempt.point)))
+  }
+
+  claim if layout.has(center) {
+    every attempt in owed { (old owed).has(attempt) or layout.has(attempt.point) }
+  }
+
   for point in layout.neighbors(center) { owed.add(Attempt { point, source: :neighbor(center) }) }
 }
 
