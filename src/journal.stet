@@ -5,6 +5,9 @@
 //
 // A line is on the disk before the next is begun, so a crash can tear only the last. That one is
 // ignored. A bad line anywhere else is damage, and is refused.
+part proofs/journal
+
+import codec
 import crc
 import json { Json }
 import ./scan { Attempt, Outcome, Plan, RunId, Scan }
@@ -26,50 +29,117 @@ pub Damaged is Shown {
   fn text(self) -> LogLine { "line {@line_number} of the journal is damaged" }
 }
 
-// The scan that the journal's first `size` bytes describe.
-pub type Replay { pub readonly scan: Scan, pub readonly size: Size, line_count: Int }
+// The scan that the journal's first `size` bytes describe. `contents` is those bytes, for proofs.
+pub type Replay {
+  pub readonly scan: Scan,
+  pub readonly size: Size,
+  line_count: Int,
+  pub readonly contents: ProofOnly<List<u8>>,
+}
+  // The scan depends on those bytes alone, whether they were read at once, read in parts or written
+  // by this worker. So workers that have seen the same bytes agree.
+  claim scan_in(@contents) is some(described) and identical(described, @scan)
+  claim @size == @contents.size and @line_count == @contents.count_of('\n')
 
 pub fn first_line(plan: Plan) -> Text { frame(1, json.encode(plan)) }
 
 // Replays a journal from its start.
 pub fn Replay.new(contents: [u8]) -> Replay {
+  claim succeeds == is_readable(contents)
+  claim if succeeds { result.contents == good_part(contents) }
+  claim if fails Damaged { line_number } { line_number == good_part(contents).count_of('\n') + 1 }
+
   damaged = Damaged { line_number: 1 }
-  (line, some(rest)) = contents.cut('\n') else fail damaged
-  some((1, body)) = unframe(line) else fail damaged
-  state = Scan(json.decode_saved<Plan>(body)) catch _ { fail damaged }
-  var replay = Replay { scan: state, size: line.size + 1, line_count: 1 }
+  (line, some(rest)) = contents.cut('\n') else {
+    proof reading_stops([], contents)
+    fail damaged
+  }
+
+  proof one_more_line([], line)
+  state = begin(line) else {
+    proof reading_stops([], contents)
+    fail damaged
+  }
+
+  var replay = Replay {
+    scan: state,
+    size: line.size + 1,
+    line_count: 1,
+    contents: proof_only(line + ['\n']),
+  }
+
+  prove replay.contents + rest == contents
   replay.read_on(rest)
   replay
 }
 
 // Takes the rest of the journal, from `size` to its end.
 pub fn Replay.read_on(edit self, added: [u8]) {
+  spec whole = old @contents + added
+  claim succeeds == is_readable(whole)
+  claim @contents == good_part(whole)
+  claim if fails Damaged { line_number } { line_number == good_part(whole).count_of('\n') + 1 }
+
   var rest = added
   while rest.cut('\n') is (line, some(after)) {
-    if after.is_empty() and is_torn(line) { return }
+    invariant @contents + rest == whole
+
+    if not @read_line(line) {
+      proof reading_stops(@contents, rest)
+      if after.is_empty() and is_torn(line) { return }
+      fail Damaged { line_number: @line_count + 1 }
+    }
+
     rest = after
-    damaged = Damaged { line_number: @line_count + 1 }
-    (number, body) = unframe(line) else fail damaged
-    if number != @line_count + 1 { fail damaged }
-    apply(edit @scan, json.decode_saved<Event>(body)) catch _ { fail damaged }
-    @size += line.size + 1
-    @line_count += 1
   }
+
+  proof reading_stops(@contents, rest)
+}
+
+// Returns false, and changes nothing, if this can't be the next line.
+fn Replay.read_line(edit self, line: [u8]) -> Bool {
+  proved require not line.has('\n')
+  claim result == (scan_in(old @contents + line + ['\n']) is not none)
+  claim @contents == if result { old @contents + line + ['\n'] } else { old @contents }
+  claim if result {
+    identical(next_scan(old @scan, line, old @line_count + 1), some(@scan))
+  }
+
+  proof one_more_line(@contents, line)
+  body = unframe(line, @line_count + 1) else return false
+  event = decode_event(body) else return false
+  apply(edit @scan, event) catch _ { return false }
+  @size += line.size + 1
+  @line_count += 1
+  @contents = proof_only(@contents + line + ['\n'])
+  true
 }
 
 // Whether a crash could have left this as the last line. If another line's JSON begins in it, then
 // it's several that have lost their line breaks, and all but the last of those had been saved.
 fn is_torn(line: [u8]) -> Bool {
-  unframe(line) is none and not line[min(line.size, max_header_size)..].contains(` {"`)
+  strip_checksum(line) is none and not line[min(line.size, max_header_size)..].contains(` {"`)
 }
 
 // Applies a new event, and returns the line that has to be added to the journal for it.
 pub fn Replay.add(edit self, event: Event) -> Text {
-  apply(edit @scan, event) catch refusal { panic("a worker's own event was refused: {refusal}") }
-  @line_count += 1
-  line = frame(@line_count, json.encode(event))
-  @size += line.size
+  claim @contents == old @contents + result.bytes
+  claim applied(old @scan, event) is some(next) and identical(next, @scan)
+
+  // A worker learns of its own event as the others will, by reading the line.
+  line = frame(@line_count + 1, json.encode(event))
+  if not @read_line(line[..line.size - 1]) { panic("a worker's own event was refused") }
   line
+}
+
+fn begin(line: [u8]) -> Scan? {
+  claim identical(result, first_scan(line))
+
+  new_scan(try decode_plan(try unframe(line, 1)))
+}
+
+fn new_scan(plan: Plan) -> Scan? {
+  Scan(plan) catch _ { return none }
 }
 
 fn apply(edit state: Scan, event: Event) {
@@ -79,17 +149,107 @@ fn apply(edit state: Scan, event: Event) {
   }
 }
 
-fn checksum(contents: [u8]) -> Text { Int(crc.crc32(0, contents)).hex(8) }
+// This is for claims, which can't call a function that edits its argument.
+fn applied(state: Scan, event: Event) -> Scan? {
+  var next = copy state
+  apply(edit next, event) catch _ { return none }
+  next
+}
+
+fn decode_plan(body: [u8]) -> Plan? {
+  json.decode_saved<Plan>(body) catch _ { return none }
+}
+
+fn decode_event(body: [u8]) -> Event? {
+  claim every event: Event {
+    if json.spells(body, event) { result == event }
+  }
+
+  json.decode_saved<Event>(body) catch _ { return none }
+}
+
+fn checksum(contents: [u8]) -> Text {
+  claim result.bytes == checksum_of(contents)
+
+  codec.hex(crc.crc32(0, contents).be_bytes())
+}
 
 fn frame(line_number: Int, body: Str) -> Text {
+  proved require not body.bytes.has('\n')
+  claim result.bytes.find('\n') == result.size - 1
+  claim body_of(result.bytes[..result.size - 1], line_number) == body.bytes
+
   numbered = "{line_number} {body}"
   "{checksum(numbered)} {numbered}\n"
 }
 
-// Returns a line's number and its JSON, if its checksum is right.
-fn unframe(line: [u8]) -> (Int, [u8])? {
+// Returns a line's JSON, if its checksum and its number are right.
+fn unframe(line: [u8], line_number: Int) -> [u8]? {
+  claim result == body_of(line, line_number)
+
+  (number, body) = (try strip_checksum(line)).cut(' ')
+  if number.to_int() == line_number { body } else { none }
+}
+
+fn strip_checksum(line: [u8]) -> [u8]? {
+  claim result == checked_part(line)
+
   (sum, some(numbered)) = line.cut(' ') else return none
-  if sum != checksum(numbered).bytes { return none }
-  (number, body) = numbered.cut(' ')
-  (try number.to_int(), try body)
+  if sum == checksum(numbered).bytes { numbered } else { none }
+}
+
+// The rest of this file says what a journal's bytes mean, for the claims above.
+
+// The scan that some whole lines describe, if every one of them is good.
+pub spec fn scan_in(contents: [u8]) -> Scan? {
+  decreases contents.size
+
+  if contents.last() != '\n' { return none }
+  lines = contents[..contents.size - 1]
+  end = lines.find_last('\n') else return first_scan(lines)
+  next_scan(try scan_in(contents[..end + 1]), lines[end + 1..], contents.count_of('\n'))
+}
+
+spec fn first_scan(line: [u8]) -> Scan? { new_scan(try decode_plan(try body_of(line, 1))) }
+
+spec fn next_scan(state: Scan, line: [u8], line_number: Int) -> Scan? {
+  applied(state, try decode_event(try body_of(line, line_number)))
+}
+
+// The longest start of a journal that describes a scan.
+pub spec fn good_part(contents: [u8]) -> [u8] {
+  claim result.is_prefix_of(contents)
+
+  if contents.is_empty() or scan_in(contents) is not none { return contents }
+  good_part(contents[..contents.size - 1])
+}
+
+// A journal has to have its plan, and nothing after its good part but one torn line.
+pub spec fn is_readable(contents: [u8]) -> Bool {
+  good = good_part(contents)
+  good.size > 0 and is_torn_end(contents[good.size..])
+}
+
+spec fn is_torn_end(end: [u8]) -> Bool {
+  line_end = end.find('\n') else return true
+  line_end == end.size - 1
+    and checked_part(end[..line_end]) is none
+    and not end[min(line_end, max_header_size)..line_end].contains(` {"`)
+}
+
+spec fn body_of(line: [u8], line_number: Int) -> [u8]? {
+  claim if result is some(body) { body.size <= 1 << 48 }
+
+  (number, some(body)) = (try checked_part(line)).cut(' ') else return none
+  if parsed_int(number) == line_number and body.size <= 1 << 48 { body } else { none }
+}
+
+// What follows a line's checksum, if that's right.
+spec fn checked_part(line: [u8]) -> [u8]? {
+  (sum, some(numbered)) = line.cut(' ') else return none
+  if sum == checksum_of(numbered) { numbered } else { none }
+}
+
+spec fn checksum_of(contents: [u8]) -> [u8] {
+  codec.hex_of(big_endian_bytes(crc.crc32_of(0, contents), 4))
 }

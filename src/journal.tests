@@ -16,6 +16,9 @@ fn sample() -> Text {
   text
 }
 
+// A Replay has no `==`, since one of its fields is only for proofs. These are the rest.
+fn Replay.fields(self) -> (Scan, Size, Int) { (@scan, @size, @line_count) }
+
 test "a journal reads back exactly" {
   replay = Replay(sample())
   expect replay.size == sample().size and replay.scan.run_count == 2
@@ -28,11 +31,12 @@ test "a line that's cut short is ignored, and is read once it's whole" {
   var replay = Replay(text[..cut])
   expect replay.size - 1 == text[..cut].find_last('\n')
   replay.read_on(text[replay.size..])
-  expect replay == Replay(text)
+  expect replay.fields() == Replay(text).fields()
 }
 
 test "rubbish that a power cut left at the end is ignored" {
-  expect Replay(sample() + each("\0\0\0", "\0\0 6 \{}\n", "\n")) == Replay(sample())
+  expect Replay(sample() + each("\0\0\0", "\0\0 6 \{}\n", "\n")).fields()
+    == Replay(sample()).fields()
 }
 
 test "a bad line that has anything after it is refused" {
@@ -49,7 +53,7 @@ test "a changed byte is refused, unless it's in the last line" {
     expect Replay(contents) fails Damaged { line_number }
       and line_number == text[..at].count("\n") + 1
   } else {
-    expect Replay(contents) == Replay(text[..last_start])
+    expect Replay(contents).fields() == Replay(text[..last_start]).fields()
   }
 }
 
@@ -100,7 +104,7 @@ test "however many lines are harmed, only a bad last one is let off" (harms: Har
 
   contents = joined(lines) + torn_end
   if intact > 0 and is_let_off {
-    expect Replay(contents) == Replay(joined(written[..intact]))
+    expect Replay(contents).fields() == Replay(joined(written[..intact])).fields()
   } else {
     expect Replay(contents) fails Damaged { line_number } and line_number == intact + 1
   }

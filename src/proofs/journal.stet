@@ -1,0 +1,49 @@
+// Lemmas about what a journal's bytes mean.
+part of journal
+
+proof fn one_more_line(contents: [u8], line: [u8]) {
+  require contents.is_empty() or contents.last() == '\n', not line.has('\n')
+
+  spec longer = contents + line + ['\n']
+  claim longer.count_of('\n') == contents.count_of('\n') + 1
+  claim if contents.is_empty() { identical(scan_in(longer), first_scan(line)) }
+  claim if scan_in(contents) is some(state) {
+    identical(scan_in(longer), next_scan(state, line, contents.count_of('\n') + 1))
+  }
+
+  prove longer[..longer.size - 1] == contents + line
+  prove if not contents.is_empty() { (contents + line).find_last('\n') == contents.size - 1 }
+  prove longer[..contents.size] == contents
+  prove (contents + line)[contents.size..] == line
+}
+
+// Nothing that's added makes up for a bad line.
+proof fn stays_bad(contents: [u8], size: Int) {
+  require 0 < size <= contents.size, contents[size - 1] == '\n', scan_in(contents[..size]) is none
+  decreases contents.size
+  claim scan_in(contents) is none
+
+  if size < contents.size and contents[..contents.size - 1].find_last('\n') is some(end) {
+    prove contents[..end + 1][..size] == contents[..size]
+    stays_bad(contents[..end + 1], size)
+  }
+}
+
+// A reader that stops at the first line that's bad or unfinished has read all of the good part.
+proof fn reading_stops(good: [u8], rest: [u8]) {
+  require good.is_empty() or scan_in(good) is not none
+  require if rest.cut('\n') is (line, some(_)) { scan_in(good + line + ['\n']) is none }
+  decreases rest.size
+  claim good_part(good + rest) == good
+
+  if not rest.is_empty() {
+    if rest.find('\n') is some(end) {
+      prove (good + rest)[..good.size + end + 1] == good + rest[..end] + ['\n']
+      stays_bad(good + rest, good.size + end + 1)
+    }
+
+    prove scan_in(good + rest) is none
+    prove (good + rest)[..good.size + rest.size - 1] == good + rest[..rest.size - 1]
+    reading_stops(good, rest[..rest.size - 1])
+  }
+}
