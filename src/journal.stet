@@ -139,10 +139,21 @@ fn begin(line: [u8]) -> Scan? {
 }
 
 fn new_scan(plan: Plan) -> Scan? {
+  claim if result is some(state) { state.plan == plan and state.run_count == 0 }
+
   Scan(plan) catch _ { return none }
 }
 
 fn apply(edit state: Scan, event: Event) {
+  // The claims above rest on this function, so it has to pass each event on as it is.
+  claim before Scan.start_run(_, attempt, worker) {
+    event is :started(started) and started.attempt == attempt and started.worker == worker
+  }
+
+  claim before Scan.end_run(_, run, outcome) { event == :ended(Ended { run, outcome }) }
+  claim Scan.start_run.calls.size + Scan.end_run.calls.size == 1
+  claim succeeds == (Scan.start_run returned _ or Scan.end_run returned _)
+
   match event {
     :started(started) => state.start_run(started.attempt, started.worker)
     :ended(ended) => state.end_run(ended.run, ended.outcome)
@@ -151,12 +162,18 @@ fn apply(edit state: Scan, event: Event) {
 
 // This is for claims, which can't call a function that edits its argument.
 fn applied(state: Scan, event: Event) -> Scan? {
+  claim if result is some(next) { loses_nothing(state, next) }
+
   var next = copy state
   apply(edit next, event) catch _ { return none }
   next
 }
 
 fn decode_plan(body: [u8]) -> Plan? {
+  claim every plan: Plan {
+    if json.spells(body, plan) { result == plan }
+  }
+
   json.decode_saved<Plan>(body) catch _ { return none }
 }
 
@@ -200,6 +217,54 @@ fn strip_checksum(line: [u8]) -> [u8]? {
 
 // The rest of this file says what a journal's bytes mean, for the claims above.
 
+// Whatever is added to a journal, a later reader sees no energy rise and no finished scan reopen.
+pub proof fn growing_loses_nothing(earlier: [u8], later: [u8]) {
+  require earlier.is_prefix_of(later)
+  claim if scan_in(good_part(earlier)) is some(was) {
+    scan_in(good_part(later)) is some(now) and loses_nothing(was, now)
+  }
+
+  good_part_is_longest(later, good_part(earlier).size)
+  more_lines_lose_nothing(good_part(later), good_part(earlier).size)
+}
+
+// A good journal can still be read if it's cut anywhere after its plan, as by a crash.
+pub proof fn any_cut_is_readable(contents: [u8], size: Int) {
+  require scan_in(contents) is not none, 0 <= size <= contents.size
+  claim if contents[..size].find_last('\n') is some(end) {
+    is_readable(contents[..size]) and good_part(contents[..size]) == contents[..end + 1]
+  }
+
+  if contents[..size].find_last('\n') is some(end) {
+    if scan_in(contents[..end + 1]) is none { stays_bad(contents, end + 1) }
+    prove contents[..end + 1] + contents[end + 1..size] == contents[..size]
+    reading_stops(contents[..end + 1], contents[end + 1..size])
+  }
+}
+
+// A bad line that has anything at all after it is never passed over.
+pub proof fn damage_is_refused(contents: [u8], size: Int) {
+  require 0 < size < contents.size, contents[size - 1] == '\n', scan_in(contents[..size]) is none
+  claim not is_readable(contents)
+
+  spec good = good_part(contents)
+  if good.size >= size {
+    prove good[..size] == contents[..size]
+    stays_bad(good, size)
+  }
+
+  prove contents[good.size..][size - 1 - good.size] == '\n'
+}
+
+spec fn loses_nothing(was: Scan, now: Scan) -> Bool {
+  (every point, win in was.best {
+    now.best.get(point) is some(best) and best.energy <= win.energy
+  })
+    and (if was.owed.is_empty() and was.running.is_empty() {
+      now.owed.is_empty() and now.running.is_empty()
+    })
+}
+
 // The scan that some whole lines describe, if every one of them is good.
 pub spec fn scan_in(contents: [u8]) -> Scan? {
   decreases contents.size
@@ -218,7 +283,7 @@ spec fn next_scan(state: Scan, line: [u8], line_number: Int) -> Scan? {
 
 // The longest start of a journal that describes a scan.
 pub spec fn good_part(contents: [u8]) -> [u8] {
-  claim result.is_prefix_of(contents)
+  claim result.is_prefix_of(contents) and (result.is_empty() or scan_in(result) is not none)
 
   if contents.is_empty() or scan_in(contents) is not none { return contents }
   good_part(contents[..contents.size - 1])

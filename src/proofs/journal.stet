@@ -47,3 +47,30 @@ proof fn reading_stops(good: [u8], rest: [u8]) {
     reading_stops(good, rest[..rest.size - 1])
   }
 }
+
+proof fn good_part_is_longest(contents: [u8], size: Int) {
+  require 0 <= size <= contents.size
+  decreases contents.size
+  claim if scan_in(contents[..size]) is not none { size <= good_part(contents).size }
+
+  if size < contents.size {
+    prove contents[..contents.size - 1][..size] == contents[..size]
+    good_part_is_longest(contents[..contents.size - 1], size)
+  }
+}
+
+proof fn more_lines_lose_nothing(contents: [u8], size: Int) {
+  decreases contents.size
+  claim if 0 <= size <= contents.size
+      and scan_in(contents[..size]) is some(was)
+      and scan_in(contents) is some(now) {
+    loses_nothing(was, now)
+  }
+
+  if 0 < size < contents.size
+      and contents[..contents.size - 1].find_last('\n') is some(end)
+      and size <= end + 1 {
+    prove contents[..end + 1][..size] == contents[..size]
+    more_lines_lose_nothing(contents[..end + 1], size)
+  }
+}
