@@ -1,10 +1,11 @@
 // These tests run the real main on a simulated machine.
 import exec { Script }
 import io
+import system { Disk }
 import tasks
 import server/scenarios {
-  CommandResult, check_all_or_nothing, check_concurrent, read_file, remove_file, run_command,
-  start_command, wait, write_file,
+  CommandResult, check_all_or_nothing, check_concurrent, main_host, power_loss, read_file,
+  remove_file, run_command, start_command, wait, write_file,
 }
 import ./journal
 
@@ -287,7 +288,24 @@ test "whatever fails while workers run, another finishes with the right results"
 }
 
 test "a line whose sync failed isn't built on, even if the first cut fails too" with scenarios {
-  faults = "error(Disk.sync_yielding, 62, failed(other)), "
-    + "error(Disk.truncate_and_reopen, 1, failed(other)), order(3633099808)"
-  check_recovery(() => simulate(replay: faults, () => run_two_workers()))
+  check_recovery(() => {
+    // This leaves no shape to save, so the next sync is that of the run's last line.
+    Exec.register("broken", Script { steps: [:sleep(10s)], code: 7 })
+    unlucky = start_command("work scan --calculator broken")
+    wait(1s)
+    saved = journal_text()
+    main_host().edit_disk(disk => disk.failing_syncs = 1)
+    Disk.truncate_and_reopen.answer_next(:failed(:other))
+    expect unlucky.wait_for_exit(1m) == 1
+
+    // Both faults were met: the journal was cut back twice, to where that line began.
+    expect unlucky.stderr().starts_with(`anglescan: "scan/journal"`)
+    expect Disk.truncate_and_reopen.calls.map(cut => cut.args.size) == [saved.size, saved.size]
+
+    workers = run_two_workers()
+    expect workers.all(ended => ended.exit_code == 0)
+    main_host().edit_disk(disk => disk.lose_added_bytes())
+    power_loss()
+    workers
+  })
 }

@@ -34,7 +34,17 @@ pub fn Replica.begin_turn(edit self) -> Turn {
 }
 
 pub fn Replica.record(edit self, edit turn: Turn, event: Event) {
+  // The line that's written is the event's, and it's synced before this returns.
+  claim before io.Appender.add(_, data) {
+    last Replay.add(_, added) returned line and added == event and line.bytes == data
+  }
+
   claim if succeeds { io.Appender.sync returned _ }
+  claim if succeeds {
+    io.Appender.add.calls.size == 1 and turn.log.synced_size == turn.log.size
+  }
+
+  claim after io.Appender.sync failed _ { io.Appender.cut_to called }
 
   turn.log.add(@replay.add(event))
   turn.log.sync() catch e {

@@ -1,0 +1,84 @@
+import system { FakeDisk }
+import unix
+import ./grid { Grid, Point }
+import ./journal { Started }
+import ./scan { Attempt, Plan, Seed }
+
+with Fs, Disk, FileInfo, FileControl = FakeDisk.new(), Process = unix.FakeProcess.new()
+
+fn new_scan() -> ScanFolder {
+  scan_folder = ScanFolder { top: "scan" }
+  seeds = List.filled(3, Seed { point: Point(0, 0), name: "seed" })
+  plan = Plan { grid: Grid { first_step: 90, second_step: 90 }, tolerance: 0, seeds }
+  scan_folder.create(plan, seeds.map(_ => copy "shape".bytes))
+  scan_folder
+}
+
+// Takes a turn in which `worker` starts a seed's attempt. `just_before` can set up a fault.
+fn Replica.start_seed(edit self, index: Int, worker: Str, just_before: fn()) {
+  var turn = @begin_turn()
+  attempt = Attempt { point: Point(0, 0), source: :seed(index) }
+  event = Event.started(Started { run: @replay.scan.next_run_id(), attempt, worker })
+  just_before()
+  @record(edit turn, event)
+  @end_turn(turn)
+}
+
+fn workers_of(replay: Replay) -> List<Text> { replay.scan.running.values().map(run => run.worker) }
+
+test "a line whose sync failed is cut off, even if the first cut fails too" {
+  scan_folder = new_scan()
+  var steady = Replica(scan_folder), unlucky = Replica(scan_folder)
+  steady.start_seed(0, "before", () => {})
+  saved = io.read("scan/journal")
+
+  does_cut_fail = each(false, true)
+  expect unlucky.start_seed(1, "unlucky", () => {
+    Fs.failing_syncs = 1
+    if does_cut_fail { Disk.truncate_and_reopen.answer_next(:failed(:other)) }
+  }) fails io.Error { reason: :other, .. }
+
+  // These show that the faults were met: the line was written, and then each cut went back to it.
+  cuts = Disk.truncate_and_reopen.calls
+  expect Fs.failing_syncs == 0 and cuts.all(cut => cut.args.size == saved.size)
+  expect cuts.size >= 1 + Int(does_cut_fail)
+  expect io.read("scan/journal") == saved
+
+  steady.start_seed(2, "after", () => {})
+  Fs.lose_added_bytes()
+  Disk.restart(each(0..4))
+  expect workers_of(scan_folder.read()) == ["before", "after"]
+}
+
+test "a line whose writer was killed before its sync is saved by whoever sees it" {
+  scan_folder = new_scan()
+  var other = Replica(scan_folder), killed = scan_folder.read()
+  attempt = Attempt { point: Point(0, 0), source: :seed(0) }
+  line = killed.add(:started(Started { run: 1, attempt, worker: "killed" }))
+  io.open_to_write("scan/journal").add(line)
+
+  if each(true, false) {
+    turn = other.begin_turn()
+    other.end_turn(turn)
+    expect workers_of(other.replay) == ["killed"]
+  } else {
+    expect workers_of(scan_folder.read()) == ["killed"]
+  }
+
+  Disk.restart(0)
+  expect workers_of(scan_folder.read()) == ["killed"]
+}
+
+test "a torn end is cut off before the next line is added" {
+  scan_folder = new_scan()
+  var replica = Replica(scan_folder)
+  if each(true, false) {
+    replica.start_seed(0, "before", () => {})
+  }
+
+  expected = workers_of(replica.replay) + ["after"]
+  io.open_to_write("scan/journal").add(each("0123", "0123\n"))
+  replica.start_seed(1, "after", () => {})
+  Disk.restart(0)
+  expect workers_of(scan_folder.read()) == expected
+}
