@@ -21,9 +21,34 @@ fn carry() -> u8 {
   0
 }
 
+// A calculator that's given a letter for each run, as in `flaky-xxax`. It breaks down for x,
+// answers `none` for n, and otherwise does as `carry` does.
+fn flaky(letters: Str) -> u8 {
+  run_folder: Path = "{Env.args()[0]}"
+  id = (Env.args()[0].cut_last('/').1 else "").to_int() else panic("a folder is named for its run")
+  match letters.get(id - 1) {
+    some('x') => 7
+    some('n') => {
+      io.save("{run_folder}/energy", "none", durable: false) catch _ { return 1 }
+      0
+    }
+    else => carry()
+  }
+}
+
+fn fake_calculator(name: Str) -> u8 {
+  if name.strip_prefix("flaky-") is some(letters) { flaky(letters) } else { carry() }
+}
+
 fn with_tool(scene: fn()) {
   files: [(Str, [u8])] = [("high", "-1"), ("low", "-2"), ("hopeless", "none"), ("empty", "")]
-  scenarios.run(main, autostart: false, files: files, other_programs: _ => carry(), scene)
+  scenarios.run(
+    main,
+    autostart: false,
+    files: files,
+    other_programs: name => fake_calculator(name),
+    scene,
+  )
 }
 
 fn with_scan(options: Str, scene: fn()) {
@@ -175,6 +200,24 @@ test "a broken calculator stops its worker, and uses up no attempt" with scenari
     ]
     expect run_command(work_command).stdout
       == "finished: 4 of 4 points have an energy, after 12 runs\n"
+  })
+}
+
+table Flakiness     | letters: Str | options: Str         | exit_code: Int | runs: Int {
+  reset_by_results  | "xxaxxaxx"   | ""                   | 0              | 15
+  reset_by_none     | "axxnxx"     | ""                   | 0              | 13
+  three_after_reset | "xxaxxx"     | ""                   | 1              | 6
+  just_one_allowed  | "aax"        | "--max-breakdowns 1" | 1              | 3
+  five_allowed      | "xxxxaxxxxx" | "--max-breakdowns 5" | 1              | 10
+}
+
+test "a worker only gives up for breakdowns in a row" with scenarios {
+  with_scan("--seed low 0 0 --step 180", () => {
+    flakiness = each(Flakiness.all)
+    ended = run_command("work scan --calculator flaky-{flakiness.letters} {flakiness.options}")
+    expect ended.exit_code == flakiness.exit_code and saved_scan().run_count == flakiness.runs
+    expect ended.stderr.count("exited with 7") == flakiness.letters.count("x")
+    expect saved_scan().is_finished() == (flakiness.exit_code == 0)
   })
 }
 

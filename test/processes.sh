@@ -50,3 +50,28 @@ code=0
 "$PROGRAM" work other --calculator ./missing || code=$?
 [ "$code" = 1 ] || fail "a missing calculator gave exit code $code"
 "$PROGRAM" status other | grep -q '0 running and 1 owed' || fail "the attempt was lost"
+
+# This calculator answers and exits with 0, but leaves a helper that lives for $LINGER seconds.
+cat > untidy <<'END'
+#!/bin/sh
+setsid sh -c 'echo $$ > helper; sleep "$LINGER"; echo none > "$0/energy"' "$1" &
+echo -1 > "$1/energy"
+echo shape > "$1/shape"
+END
+
+chmod +x untidy
+
+# If the helper stays, that's a breakdown, so the answer isn't used. The helper is killed.
+"$PROGRAM" init stays --seed seed 0 0 --step 180
+code=0
+LINGER=60 timeout 50 "$PROGRAM" work stays --calculator ./untidy --max-breakdowns 1 || code=$?
+[ "$code" = 1 ] || fail "a calculator that left a process running gave exit code $code"
+! kill -0 "$(cat helper)" 2> /dev/null || fail "the calculator's helper is still running"
+"$PROGRAM" status stays > summary || [ $? = 3 ]
+grep -q '0 of 4 points have an energy, with 0 running and 1 owed' summary || fail "$(cat summary)"
+grep -q 'owed after 1 breakdown' summary || fail "$(cat summary)"
+
+# A helper that ends in time is waited for, so the answer that counts is the helper's.
+"$PROGRAM" init ends --seed seed 0 0 --step 180
+LINGER=0.3 timeout 50 "$PROGRAM" work ends --calculator ./untidy --max-breakdowns 1 > summary
+grep -qx 'finished: 0 of 4 points have an energy, after 1 run' summary || fail "$(cat summary)"
