@@ -1,107 +1,200 @@
 #!/usr/bin/env python3
-"""Runs real workers on the demo, kills some, and checks the outcome against the spec's words."""
+"""Runs real workers on several scans, kills some, and checks each against the spec's words."""
 import csv
 import json
 import os
 import subprocess
 import time
+from collections import Counter
+from dataclasses import dataclass
 from decimal import Decimal
 from pathlib import Path
 
 PROGRAM = os.environ["PROGRAM"]
 DEMO = Path(__file__).resolve().parent.parent / "demo"
-STEP = 30
-TOLERANCE = Decimal("0.3")  # This is large, so that some improvements fall within it.
+KILLS = 20
+
+# The toy calculator, except that it never solves a first angle of 90, sometimes gives up, and
+# sometimes breaks down. It then leaves an energy that would win if it were believed.
+UNRELIABLE = """#!/bin/sh
+"$TOY" "$1" && cd "$1" || exit
+read -r first second < angles
+case $first,$((${1##*/} % 17)) in
+  *,2) echo -99 > energy; touch broke; exit 7 ;;
+  *,7) echo -99 > energy; touch broke; : > shape ;;
+  *,8) echo -99 > energy; touch broke; kill -s KILL $$ ;;
+  *,12) echo -99 Eh > energy; touch broke ;;
+  90,* | *,15) echo none > energy ;;
+esac
+"""
 
 
 def output(*arguments):
     return subprocess.check_output([PROGRAM, *map(str, arguments)], text=True, timeout=60)
 
 
-def start_worker():
-    command = [PROGRAM, "work", "scan", "--calculator", DEMO / "toy-calculator"]
-    return subprocess.Popen(command, stdout=subprocess.PIPE, stderr=subprocess.DEVNULL, text=True)
-
-
-def run_workers():
-    workers = [start_worker() for _ in range(6)]
-    try:
-        for _ in range(20):
-            time.sleep(0.03)
-            victim = workers.pop(0)
-            victim.kill()
-            victim.communicate()
-            workers.append(start_worker())
-        for worker in workers:
-            summary, _ = worker.communicate(timeout=300)
-            assert worker.returncode == 0 and summary == output("status", "scan"), summary
-    finally:
-        for worker in workers:
-            worker.kill()
-
-
 def on_circle(first, second):
     return (int(first) % 360, int(second) % 360)
 
 
-def neighbors(point):
-    moves = [(STEP, 0), (-STEP, 0), (0, STEP), (0, -STEP)]
-    return [on_circle(point[0] + across, point[1] + down) for across, down in moves]
+@dataclass
+class Scan:
+    folder: str
+    steps: tuple
+    tolerance: Decimal
+    seeds: list  # Each is a shape and a point.
+    calculator: Path
+
+    def init(self):
+        options = ["--step", self.steps[0], "--second-step", self.steps[1]]
+        for index, (shape, point) in enumerate(self.seeds):
+            Path(f"seed-{index}").write_text(shape)
+            options += ["--seed", f"seed-{index}", *point]
+        output("init", self.folder, "--tolerance", self.tolerance, *options)
+
+    def start_worker(self):
+        command = [PROGRAM, "work", self.folder, "--calculator", self.calculator,
+                   "--max-breakdowns", "1000"]
+        return subprocess.Popen(command, stdout=subprocess.PIPE, stderr=subprocess.DEVNULL,
+                                text=True)
+
+    def run_workers(self):
+        workers = [self.start_worker() for _ in range(6)]
+        try:
+            for _ in range(KILLS):
+                time.sleep(0.03)
+                victim = workers.pop(0)
+                victim.kill()
+                victim.communicate()
+                workers.append(self.start_worker())
+            for worker in workers:
+                summary, _ = worker.communicate(timeout=300)
+                assert worker.returncode == 0 and summary == output("status", self.folder), summary
+        finally:
+            for worker in workers:
+                worker.kill()
+
+    def points(self):
+        return {(first, second) for first in range(0, 360, self.steps[0])
+                for second in range(0, 360, self.steps[1])}
+
+    def neighbors(self, point):
+        moves = [(self.steps[0], 0), (-self.steps[0], 0), (0, self.steps[1]), (0, -self.steps[1])]
+        return [on_circle(point[0] + across, point[1] + down) for across, down in moves]
+
+    def run_file(self, run, name):
+        return Path(f"{self.folder}/runs/{run}/{name}")
+
+    def shape(self, name):
+        kind, number = name.split("-")
+        if kind == "seed":
+            return self.seeds[int(number)][0]
+        return self.run_file(number, "shape").read_text()
+
+    def events(self):
+        for line in Path(f"{self.folder}/journal").read_text().splitlines()[1:]:
+            [(kind, event)] = json.loads(line.split(" ", 2)[2]).items()
+            yield kind, event
 
 
-def run_file(run, name):
-    return Path(f"scan/runs/{run}/{name}").read_text()
+class Model:
+    """Takes the order of events from the journal, and each result from its calculator's files."""
+
+    def __init__(self, scan):
+        self.scan = scan
+        self.owed = {(on_circle(*point), f"seed-{index}")
+                     for index, (_, point) in enumerate(scan.seeds)}
+        self.running, self.lowest, self.winners, self.parents = {}, {}, {}, {}
+        self.seen = Counter()
+        for kind, event in scan.events():
+            if kind == "started":
+                self.start(event["run"], event["attempt"])
+            else:
+                self.end(event["run"], event["outcome"])
+        assert not self.owed and not self.running, (self.owed, self.running)
+        assert self.seen["abandoned"] <= KILLS, "a living worker's answer was thrown away"
+
+    def start(self, run, attempt):
+        [(kind, source)] = attempt["source"].items()
+        origin = f"seed-{source}" if kind == "seed" else on_circle(**source)
+        assert f"run-{run}" not in self.parents
+        self.running[run] = (on_circle(**attempt["point"]), origin)
+        self.owed.remove(self.running[run])
+        self.parents[f"run-{run}"] = origin if kind == "seed" else self.winners[origin]
+
+    def end(self, run, outcome):
+        point, origin = self.running.pop(run)
+        broke = self.scan.run_file(run, "broke").exists()
+        if outcome == "unanswered":
+            self.owed.add((point, origin))
+            self.seen["broke down" if broke else "abandoned"] += 1
+            return
+
+        angles, start, answer = (self.scan.run_file(run, name).read_text()
+                                 for name in ["angles", "start", "energy"])
+        assert not broke and on_circle(*angles.split()) == point
+        assert start == self.scan.shape(self.parents[f"run-{run}"])
+        assert (outcome == "no_result") == (answer == "none\n")
+        if answer == "none\n":
+            self.seen["no result"] += 1
+            return
+
+        found, was = Decimal(answer), self.lowest.get(point, Decimal("inf"))
+        if found < was:
+            self.lowest[point], self.winners[point] = found, f"run-{run}"
+            self.seen["beaten"] += was.is_finite()
+        if was - found > self.scan.tolerance:
+            self.owed |= {(neighbor, point) for neighbor in self.scan.neighbors(point)}
 
 
-def follow_journal(seed_point):
-    """Takes only the order of events from the journal, and each result from its calculator's files.
+def check_reports(scan, model):
+    header, *rows = csv.reader(output("grid", scan.folder).splitlines())
+    cells = {on_circle(row[0], second): cell
+             for row in rows for second, cell in zip(header[1:], row[1:], strict=True)}
+    assert set(cells) == scan.points()
+    assert {point: Decimal(cell) for point, cell in cells.items() if cell} == model.lowest
 
-    Returns each point's lowest energy, the run that found it, and each run's parent."""
-    owed, running = {(seed_point, None)}, {}
-    lowest, winners, parents = {}, {}, {}
-    for line in Path("scan/journal").read_text().splitlines()[1:]:
-        [(kind, event)] = json.loads(line.split(" ", 2)[2]).items()
-        run = event["run"]
-        if kind == "started":
-            source = event["attempt"]["source"]
-            origin = on_circle(**source["neighbor"]) if "neighbor" in source else None
-            running[run] = (on_circle(**event["attempt"]["point"]), origin)
-            owed.remove(running[run])
-            parents[run] = winners[origin] if origin else None
-        elif event["outcome"] == "unanswered":
-            owed.add(running.pop(run))
-        else:
-            point, _ = running.pop(run)
-            assert on_circle(*run_file(run, "angles").split()) == point
-            seed = (DEMO / "straight.shape").read_text()
-            start = run_file(parents[run], "shape") if parents[run] else seed
-            assert run_file(run, "start") == start
+    tree = list(csv.DictReader(output("ancestry", scan.folder).splitlines()))
+    standings = Counter(row["standing"] for row in tree)
+    assert standings == Counter(seed=len(scan.seeds), best=len(model.winners),
+                                beaten=model.seen["beaten"])
+    assert all(row["parent"] == model.parents.get(row["shape"], "") for row in tree)
 
-            found, was = Decimal(run_file(run, "energy")), lowest.get(point, Decimal("inf"))
-            if found < was:
-                lowest[point], winners[point] = found, run
-            if was - found > TOLERANCE:
-                owed |= {(neighbor, point) for neighbor in neighbors(point)}
-    assert not owed and not running, (owed, running)
-    return lowest, winners, parents
+    for point, winner in model.winners.items():
+        assert output("shape", scan.folder, "--at", *point) == scan.shape(winner)
+        expected = [winner]
+        while expected[-1] in model.parents:
+            expected.append(model.parents[expected[-1]])
+        line = csv.DictReader(output("ancestry", scan.folder, "--at", *point).splitlines())
+        assert [row["shape"] for row in line] == expected, point
 
 
-output("init", "scan", "--seed", DEMO / "straight.shape", 180, 180,
-       "--step", STEP, "--tolerance", TOLERANCE)
-run_workers()
-lowest, winners, parents = follow_journal((180, 180))
+def run_and_check(scan):
+    scan.init()
+    scan.run_workers()
+    model = Model(scan)
+    check_reports(scan, model)
+    return model
 
-header, *rows = csv.reader(output("grid", "scan").splitlines())
-printed = {on_circle(row[0], second): Decimal(cell)
-           for row in rows for second, cell in zip(header[1:], row[1:])}
-assert printed == lowest and len(printed) == (360 // STEP) ** 2
 
-assert ",beaten" in output("ancestry", "scan"), "no point ever improved, so little was tested"
-for point, run in winners.items():
-    assert output("shape", "scan", "--at", *point) == run_file(run, "shape")
-    expected = []
-    while run:
-        expected.append(f"run-{run}")
-        run = parents[run]
-    line = csv.DictReader(output("ancestry", "scan", "--at", *point).splitlines())
-    assert [row["shape"] for row in line] == expected + ["seed-0"], point
+toy, unreliable = DEMO / "toy-calculator", Path("unreliable").resolve()
+os.environ["TOY"] = str(toy)
+unreliable.write_text(UNRELIABLE)
+unreliable.chmod(0o755)
+straight, twisted = (DEMO / "straight.shape").read_text(), "0 0 -60\n"
+
+# The tolerance is large, so that some improvements fall within it.
+square = run_and_check(Scan("square", (30, 30), Decimal("0.3"), [(straight, (180, 180))], toy))
+assert len(square.lowest) == 12 * 12
+assert square.seen["beaten"], "no point ever improved, so little was tested"
+
+# Two seeds share a point, and one can't be solved. The far side of 90 is reached by wrapping around.
+seeds = [(straight, (0, 0)), (twisted, (360, 0)), (twisted, (-45, 200)), (straight, (90, 40))]
+oblong = run_and_check(Scan("oblong", (45, 40), Decimal("0.01"), seeds, unreliable))
+assert all(oblong.seen[what] for what in ["beaten", "broke down", "no result"]), oblong.seen
+assert not any(first == 90 for first, _ in oblong.lowest)
+
+# Along the first angle, both of a point's neighbors are the same one.
+seeds = [(straight, (180, 0)), (twisted, (0, -120))]
+narrow = run_and_check(Scan("narrow", (180, 20), Decimal(0), seeds, unreliable))
+assert narrow.seen["broke down"] and narrow.seen["no result"], narrow.seen
