@@ -40,6 +40,10 @@ pub fn Calculator.run(self, folder: Path, start: [u8], point: Point, held: io.Fi
   ended = exec.run(command, options, timeout: @time_limit, stop: exec.StopOptions {
     grace,
   }) catch e {
+    if e.reason is :output_incomplete {
+      return :broke_down("the calculator left a process running")
+    }
+
     return :broke_down("{e}")
   }
 

@@ -64,8 +64,10 @@ chmod +x untidy
 # If the helper stays, that's a breakdown, so the answer isn't used. The helper is killed.
 "$PROGRAM" init stays --seed seed 0 0 --step 180
 code=0
-LINGER=60 timeout 50 "$PROGRAM" work stays --calculator ./untidy --max-breakdowns 1 || code=$?
+LINGER=60 timeout 50 "$PROGRAM" work stays --calculator ./untidy --max-breakdowns 1 2> log \
+  || code=$?
 [ "$code" = 1 ] || fail "a calculator that left a process running gave exit code $code"
+grep -q 'the calculator left a process running' log || fail "$(cat log)"
 ! kill -0 "$(cat helper)" 2> /dev/null || fail "the calculator's helper is still running"
 "$PROGRAM" status stays > summary || [ $? = 3 ]
 grep -q '0 of 4 points have an energy, with 0 running and 1 owed' summary || fail "$(cat summary)"
