@@ -59,6 +59,15 @@ fn Worker.find_work(edit self) -> Next {
     @replica.replay.scan.owed.is_empty() and @replica.replay.scan.running.is_empty()
   }
 
+  // A run is locked before it's announced, and is only taken over once its lock was found free.
+  claim before Replica.record(_, _, event) {
+    match event {
+      :started(started) => any ScanFolder.lock_claim(_, id) returned _ { id == started.run }
+      :ended(ended) => ended.outcome == :unanswered
+        and any ScanFolder.is_claimed(_, id) returned is_held { id == ended.run and not is_held }
+    }
+  }
+
   var turn = @replica.begin_turn()
   abandoned = @replica.replay.scan.running.keys().filter(id => not @scan_folder.is_claimed(id))
   for id in abandoned {
@@ -108,6 +117,19 @@ fn Worker.calculate(edit self, held: Claim, tool: Calculator) -> Answer {
 }
 
 fn Worker.report(edit self, run: Run, answer: Answer) {
+  // What's recorded is the answer itself, and a winning shape is saved before that.
+  claim before Replica.record(replica, _, event) {
+    event is :ended(ended) and ended.run == run.id and match answer {
+      :solved(found, shape) => ended.outcome == :solved(found)
+        and (not replica.replay.scan.is_new_best(run.attempt.point, found)
+          or any ScanFolder.save_shape(_, id, saved) returned _ { id == run.id and saved == shape })
+      :no_result => ended.outcome == :no_result
+      :broke_down(_) => ended.outcome == :unanswered
+    }
+  }
+
+  claim if succeeds { Replica.record returned _ }
+
   var turn = @replica.begin_turn()
   if @replica.replay.scan.running.get(run.id) != run {
     fail error.other("run {run.id} lost its claim, so its answer wasn't recorded")
