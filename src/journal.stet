@@ -50,10 +50,7 @@ pub fn Replay.new(contents: [u8]) -> Replay {
   claim if fails Damaged { line_number } { line_number == good_part(contents).count_of('\n') + 1 }
 
   damaged = Damaged { line_number: 1 }
-  (line, some(rest)) = contents.cut('\n') else {
-    proof reading_stops([], contents)
-    fail damaged
-  }
+  (line, some(rest)) = contents.cut('\n') else fail damaged
 
   proof one_more_line([], line)
   state = begin(line) else {
@@ -224,7 +221,6 @@ pub proof fn growing_loses_nothing(earlier: [u8], later: [u8]) {
     scan_in(good_part(later)) is some(now) and loses_nothing(was, now)
   }
 
-  good_part_is_longest(later, good_part(earlier).size)
   more_lines_lose_nothing(good_part(later), good_part(earlier).size)
 }
 
@@ -237,7 +233,6 @@ pub proof fn any_cut_is_readable(contents: [u8], size: Int) {
 
   if contents[..size].find_last('\n') is some(end) {
     if scan_in(contents[..end + 1]) is none { stays_bad(contents, end + 1) }
-    prove contents[..end + 1] + contents[end + 1..size] == contents[..size]
     reading_stops(contents[..end + 1], contents[end + 1..size])
   }
 }
@@ -248,12 +243,7 @@ pub proof fn damage_is_refused(contents: [u8], size: Int) {
   claim not is_readable(contents)
 
   spec good = good_part(contents)
-  if good.size >= size {
-    prove good[..size] == contents[..size]
-    stays_bad(good, size)
-  }
-
-  prove contents[good.size..][size - 1 - good.size] == '\n'
+  if good.size >= size { stays_bad(good, size) }
 }
 
 spec fn loses_nothing(was: Scan, now: Scan) -> Bool {

@@ -10,11 +10,6 @@ proof fn one_more_line(contents: [u8], line: [u8]) {
   claim if scan_in(contents) is some(state) {
     identical(scan_in(longer), next_scan(state, line, contents.count_of('\n') + 1))
   }
-
-  prove longer[..longer.size - 1] == contents + line
-  prove if not contents.is_empty() { (contents + line).find_last('\n') == contents.size - 1 }
-  prove longer[..contents.size] == contents
-  prove (contents + line)[contents.size..] == line
 }
 
 // Nothing that's added makes up for a bad line.
@@ -24,7 +19,6 @@ proof fn stays_bad(contents: [u8], size: Int) {
   claim scan_in(contents) is none
 
   if size < contents.size and contents[..contents.size - 1].find_last('\n') is some(end) {
-    prove contents[..end + 1][..size] == contents[..size]
     stays_bad(contents[..end + 1], size)
   }
 }
@@ -37,25 +31,9 @@ proof fn reading_stops(good: [u8], rest: [u8]) {
   claim good_part(good + rest) == good
 
   if not rest.is_empty() {
-    if rest.find('\n') is some(end) {
-      prove (good + rest)[..good.size + end + 1] == good + rest[..end] + ['\n']
-      stays_bad(good + rest, good.size + end + 1)
-    }
+    if rest.find('\n') is some(end) { stays_bad(good + rest, good.size + end + 1) }
 
-    prove scan_in(good + rest) is none
-    prove (good + rest)[..good.size + rest.size - 1] == good + rest[..rest.size - 1]
     reading_stops(good, rest[..rest.size - 1])
-  }
-}
-
-proof fn good_part_is_longest(contents: [u8], size: Int) {
-  require 0 <= size <= contents.size
-  decreases contents.size
-  claim if scan_in(contents[..size]) is not none { size <= good_part(contents).size }
-
-  if size < contents.size {
-    prove contents[..contents.size - 1][..size] == contents[..size]
-    good_part_is_longest(contents[..contents.size - 1], size)
   }
 }
 
