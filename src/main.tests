@@ -283,6 +283,21 @@ test "a damaged journal is refused, and left as it is" with scenarios {
   })
 }
 
+test "several lines that are lost with the last line break aren't cut off" with scenarios {
+  with_scan("--seed low 0 0 --step 180", () => {
+    expect run_command(work_command).exit_code == 0
+    lines = journal_text().lines()
+    lost = lines[3..].join(" ")
+    damaged = lines[..3].join("\n") + "\n" + each(lost, "\0".repeat(lost.size + 1))
+    write_file("scan/journal", damaged)
+    for command in every_command {
+      expect run_command(command) == failure("line 4 of the journal is damaged")
+    }
+
+    expect journal_text() == damaged
+  })
+}
+
 test "damage stops a worker that's already running" with scenarios {
   with_scan("--seed low 0 0 --step 180", () => {
     running = start_command(work_command)
