@@ -15,6 +15,9 @@ import ./scan { Attempt, Outcome, Plan, RunId, Scan }
 // A checksum and a line number, each with its space.
 const max_header_size = 8 + 1 + 19 + 1
 
+// No event's line is longer than this, not counting its line break.
+const max_line_size = 256
+
 pub type Event = started(Started) | ended(Ended)
 
 // The run's number follows from its place in the journal, and is written for people who read it.
@@ -48,6 +51,9 @@ pub fn Replay.new(contents: [u8]) -> Replay {
   claim succeeds == is_readable(contents)
   claim if succeeds { result.contents == good_part(contents) }
   claim if fails Damaged { line_number } { line_number == good_part(contents).count_of('\n') + 1 }
+
+  // What's ignored, and later cut off, is never more than one write could have left.
+  claim if succeeds { contents.size - result.size <= max_line_size + 1 }
 
   damaged = Damaged { line_number: 1 }
   (line, some(rest)) = contents.cut('\n') else fail damaged
@@ -286,10 +292,14 @@ pub spec fn is_readable(contents: [u8]) -> Bool {
 }
 
 spec fn is_torn_end(end: [u8]) -> Bool {
-  line_end = end.find('\n') else return true
+  line_end = end.find('\n') else return is_one_line(end)
   line_end == end.size - 1
     and checked_part(end[..line_end]) is none
-    and not end[min(line_end, max_header_size)..line_end].contains(` {"`)
+    and is_one_line(end[..line_end])
+}
+
+spec fn is_one_line(line: [u8]) -> Bool {
+  line.size <= max_line_size and not line[min(line.size, max_header_size)..].contains(` {"`)
 }
 
 spec fn body_of(line: [u8], line_number: Int) -> [u8]? {

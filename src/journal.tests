@@ -67,6 +67,26 @@ test "zeros that run several lines into the last are refused" {
     and line_number == text[..start].count("\n") + 1
 }
 
+test "an end that's overwritten is only let off if it's as short as a line" {
+  text = sample()
+  start = each(text.find_or_end('\n') + 1..text.size)
+  contents = text[..start] + each("\0", " ", "x").repeat(text.size - start - 1) + each("\0", "\n")
+  intact = text[..start].cut_last('\n').0 + "\n"
+  if contents.trim_suffix("\n").size - intact.size <= 256 {
+    expect Replay(contents).size == if contents == text { text.size } else { intact.size }
+  } else {
+    expect Replay(contents) fails Damaged { line_number } and line_number == intact.count("\n") + 1
+  }
+}
+
+test "lines that have run together are refused, however the last of them ends" {
+  lines = sample().lines()
+  intact = each(1..lines.size - 1)
+  end = lines[intact..].join(each("", " ", "\r", "\0")) + each("", "\n", "\r", "\0")
+  expect Replay(lines[..intact].join("\n") + "\n" + end) fails Damaged { line_number }
+    and line_number == intact + 1
+}
+
 // The numbers choose a line, counting back from the last.
 type Harm = spoil(u8) | remove(u8) | repeat(u8) | add_blank(u8) | add_return(u8)
 
