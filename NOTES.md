@@ -25,7 +25,7 @@
 - `grid`, `shape` and `ancestry` work during a scan, and say on standard error that it isn't finished.
 - `status` shows a dead worker's run as running until another worker notices it. A suspended worker keeps its claim, and one that's suspended while it writes to the journal holds up the rest.
 - A calculator that's stopped gets SIGTERM, and SIGKILL five seconds later. One that leaves a process running for five seconds after it exits has broken down.
-- A bad last line in the journal is taken for a crash's, and its work is done again. Any other damage stops every command, and names its line. That includes a bad line with even one byte after it, and a last line that's plainly several run together. To go on, stop the workers, and delete that line and all after it.
+- A bad last line in the journal is taken for a crash's, and its work is done again. Any other damage stops every command, and names its line. That includes a bad line with even one byte after it, and an end that's plainly several lines run together or is over 256 bytes, with or without a line break. To go on, stop the workers, and delete that line and all after it.
 - Nothing in `runs/` is cleaned up. It can be deleted whenever no worker is running.
 - Files follow the umask, so several users can share a scan if theirs lets the group write.
 - A wrong command line exits with 2, and any other failure with 1.

@@ -18,6 +18,9 @@ const max_header_size = 8 + 1 + 19 + 1
 // No event's line is longer than this, not counting its line break.
 const max_line_size = 256
 
+// What that leaves for a worker's name, as JSON. It's enough for 64 bytes of host name and a pid.
+pub const max_name_size = 78
+
 pub type Event = started(Started) | ended(Ended)
 
 // The run's number follows from its place in the journal, and is written for people who read it.
@@ -89,7 +92,7 @@ pub fn Replay.read_on(edit self, added: [u8]) {
 
     if not @read_line(line) {
       proof reading_stops(@contents, rest)
-      if after.is_empty() and is_torn(line) { return }
+      if after.is_empty() and strip_checksum(line) is none and could_be_one_line(line) { return }
       fail Damaged { line_number: @line_count + 1 }
     }
 
@@ -97,6 +100,7 @@ pub fn Replay.read_on(edit self, added: [u8]) {
   }
 
   proof reading_stops(@contents, rest)
+  if not could_be_one_line(rest) { fail Damaged { line_number: @line_count + 1 } }
 }
 
 // Returns false, and changes nothing, if this can't be the next line.
@@ -109,6 +113,7 @@ fn Replay.read_line(edit self, line: [u8]) -> Bool {
   }
 
   proof one_more_line(@contents, line)
+  if not could_be_one_line(line) { return false }
   body = unframe(line, @line_count + 1) else return false
   event = decode_event(body) else return false
   apply(edit @scan, event) catch _ { return false }
@@ -118,10 +123,12 @@ fn Replay.read_line(edit self, line: [u8]) -> Bool {
   true
 }
 
-// Whether a crash could have left this as the last line. If another line's JSON begins in it, then
-// it's several that have lost their line breaks, and all but the last of those had been saved.
-fn is_torn(line: [u8]) -> Bool {
-  strip_checksum(line) is none and not line[min(line.size, max_header_size)..].contains(` {"`)
+// If it's too long, or another line's JSON begins in it, then it's several that have lost their
+// line breaks. A crash can't leave that, since all but the last of them had been saved.
+fn could_be_one_line(line: [u8]) -> Bool {
+  claim result == is_one_line(line)
+
+  line.size <= max_line_size and not line[min(line.size, max_header_size)..].contains(` {"`)
 }
 
 // Applies a new event, and returns the line that has to be added to the journal for it.
@@ -274,6 +281,7 @@ pub spec fn scan_in(contents: [u8]) -> Scan? {
 spec fn first_scan(line: [u8]) -> Scan? { new_scan(try decode_plan(try body_of(line, 1))) }
 
 spec fn next_scan(state: Scan, line: [u8], line_number: Int) -> Scan? {
+  if not is_one_line(line) { return none }
   applied(state, try decode_event(try body_of(line, line_number)))
 }
 

@@ -1,5 +1,5 @@
 import ./grid { Grid, Point }
-import ./scan { Seed }
+import ./scan { Seed, Source }
 
 // A journal of five lines, in which two seeds are solved.
 fn sample() -> Text {
@@ -23,6 +23,18 @@ test "a journal reads back exactly" {
   replay = Replay(sample())
   expect replay.size == sample().size and replay.scan.run_count == 2
   expect replay.scan.best[Point(0, 180)].energy == -3999999999.000000001
+}
+
+test "the longest event fits in a line" {
+  (far, largest) = (Point(-179, -179), Int.max_value())
+  attempt = Attempt { point: far, source: each(Source.neighbor(far), Source.seed(largest)) }
+  worker = "w".repeat(max_name_size - 2)
+  event = each(
+    Event.started(Started { run: largest, attempt, worker }),
+    Event.ended(Ended { run: largest, outcome: :solved(-3999999999.000000001) }),
+  )
+
+  expect could_be_one_line(frame(largest, json.encode(event)).trim_suffix("\n"))
 }
 
 test "a line that's cut short is ignored, and is read once it's whole" {

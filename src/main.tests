@@ -3,6 +3,7 @@ import exec { Script }
 import io
 import system { Disk }
 import tasks
+import unix
 import server/scenarios {
   CommandResult, check_all_or_nothing, check_concurrent, main_host, power_loss, read_file,
   remove_file, run_command, start_command, wait, write_file,
@@ -321,6 +322,17 @@ test "a bad last line's work is done again" with scenarios {
 }
 
 fn saved_scan() -> Scan { journal.Replay(journal_text()).scan }
+
+test "a worker can run on a host of any name" with scenarios {
+  with_scan("--seed hopeless 0 0", () => {
+    (host, is_shown) = each(("h".repeat(64), true), (` {"`, true), ("\0".repeat(64), false))
+    Process.host_name.answer_next(:ok(host))
+    running = start_command(work_command)
+    wait(1s)
+    expect saved_scan().running[1].worker.starts_with("{host}:") == is_shown
+    expect running.wait_for_exit(1m) == 0
+  })
+}
 
 fn run_two_workers() -> List<CommandResult> { tasks.map_index(2, _ => run_command(work_command)) }
 

@@ -1,6 +1,7 @@
 // A worker claims an attempt, runs the calculator and reports, until the scan is finished.
 import error
 import io
+import json
 import tasks
 import unix
 import ./calculator { Answer, Calculator }
@@ -51,7 +52,9 @@ fn stop_if_canceled() {
 // This is only for people to read. Nothing depends on it being unique.
 fn own_name() -> Text {
   pid = Process.pid()
-  if Process.host_name() is :ok(host) { "{host}:{pid}" } else { "{pid}" }
+  :ok(host) = Process.host_name() else return "{pid}"
+  name = "{host}:{pid}"
+  if json.encode(name).size <= journal.max_name_size { name } else { "{pid}" }
 }
 
 fn Worker.find_work(edit self) -> Next {
