@@ -17,7 +17,7 @@
 ## Other rules
 - A step is a whole number of degrees that divides 360, up to 180. The grid's angles are its multiples, and are shown from above -180 up to 180. Any spelling is accepted, so 270 is -90.
 - `init` makes a new folder, and refuses one that exists, a seed that's off the grid and an empty seed. The plan can't be changed afterward. A worker that starts before `init` fails.
-- Energies are rounded to nine decimal places. One beyond ±4,000,000,000, or an empty shape, is a breakdown.
+- Energies are rounded to nine decimal places, and a tie goes to the even one. One beyond ±4,000,000,000, or an empty shape, is a breakdown.
 - Of two equal results, the earlier keeps the point. An improvement of exactly the tolerance reopens nothing.
 - If a point improves twice before a neighbor has been tried from it, that's one attempt, from the later shape.
 - Seeds are tried first, and then the attempts that start from the lowest energy. Those that have broken down go last, and a run whose worker was stopped or killed counts as such.

@@ -1,5 +1,6 @@
 // Energies are exact decimals, so that every worker agrees on whether a drop is beyond the
 // tolerance. They're in whatever unit the calculator uses.
+import decimal
 
 pub type Amount = Decimal(9)
 
@@ -8,8 +9,20 @@ pub type Energy = Amount where -4_000_000_000 <= it <= 4_000_000_000
 
 pub type Tolerance = Amount where it >= 0, "can't be negative"
 
-// Reads a number such as -157.25 or -1.5725e2, and rounds it to nine places.
+// Reads a number such as -157.25 or -1.5725e2, and rounds it to nine places, with a tie going to
+// the even one. That's done on its digits, since a float can't hold nine places of a large number.
 pub fn parse(text: Str) -> Energy? {
-  if Amount.read(text) is some(exact) { return Energy.of(exact) }
-  Energy.of(try Amount.from_float(try text.to_float(), :half_even))
+  written = try decimal.split(text)
+  (digits, scale) = written.significant()
+  extra_places = -scale - Amount.places
+  if extra_places <= 0 { return Energy.of(try Amount.read(text)) }
+  if extra_places > digits.size { return 0 }
+
+  cut = digits.size - extra_places
+  kept = if cut == 0 { 0 } else { try digits[..cut].to_int() }
+
+  // These digits don't end in 0, so they compare as text just as they would as a fraction.
+  dropped = digits[cut..]
+  rounded = try kept.checked_add(Int(dropped > "5" or (dropped == "5" and kept % 2 == 1)))
+  Energy.of(Amount.units(if written.is_negative { -rounded } else { rounded }))
 }

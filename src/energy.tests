@@ -30,3 +30,10 @@ test "any number is rounded to the nearest energy, and a tie to the even one" (
 test "what isn't a finite number in range is no energy" {
   expect parse(each("", "nan", "inf", "-inf", "-1e999", "-5e9", "1 2", "-1.5 Eh")) is none
 }
+
+test "the ends of the range are exact" {
+  expect parse(each("4e-11", "-5e-10", "1e-400", "1e-99999999999999999999", "-0.0")) == 0
+  expect parse("-4000000000.0000000004") == -4000000000
+  expect parse(each("-4000000000.0000000006", "9223372036.8547758079", "99999999999.0000000001"))
+    is none
+}
