@@ -1,3 +1,5 @@
+import ./reports
+
 // A grid of 4 by 4 points, with a tolerance of 1 and a seed at each of these points.
 fn scan_with_seeds(points: [Point]) -> Scan {
   seeds = points.map(point => Seed { point, name: "seed" })
@@ -114,6 +116,23 @@ test "seeds go first, then the lowest start, and what broke down goes last" {
   expect scan.next_attempt()?.source == :neighbor(Point(0, 0))
   scan.dismiss_reopened()
   expect scan.next_attempt()?.source == :seed(2)
+}
+
+test "an attempt that was answered after a breakdown is reopened like any other" {
+  var scan = scan_with_seeds([corner, corner, Point(0, 0)])
+  scan.solve_seed(0, 10)
+  broken = scan.begin(scan.reopened()[0])
+  scan.end_run(broken, :unanswered)
+  scan.dismiss_reopened()
+
+  scan.solve_seed(1, 5)
+  scan.solve_seed(2, 7)
+  expect reports.status(scan) == [reports.summary(scan)]
+  for _ in 0..4 {
+    attempt = scan.next_attempt() else panic("eight are owed")
+    expect attempt.source == :neighbor(corner)
+    _ = scan.begin(attempt)
+  }
 }
 
 // The numbers choose among the running attempts.
