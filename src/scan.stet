@@ -62,6 +62,10 @@ pub type Scan {
   // Each shape comes from its point's seed, or from an earlier win at a neighbor.
   claim every id, run in @running { is_parent(@plan, @wins, run.start, run.attempt.point, id) }
   claim every id, win in @wins { is_parent(@plan, @wins, win.parent, win.point, id) }
+  // A breakdown is only held against an attempt that's still waiting for an answer.
+  claim every attempt, _ in @breakdowns {
+    @owed.has(attempt) or any _, run in @running { run.attempt == attempt }
+  }
   // A point's recorded energy never rises, and is never forgotten.
   claim every method {
     every point, was in old @best { @best.get(point) is some(now) and now.energy <= was.energy }
