@@ -20,7 +20,7 @@
 - Energies are rounded to nine decimal places, and a tie goes to the even one. One beyond ±4,000,000,000, or an empty shape, is a breakdown.
 - Of two equal results, the earlier keeps the point. An improvement of exactly the tolerance reopens nothing.
 - If a point improves twice before a neighbor has been tried from it, that's one attempt, from the later shape.
-- Seeds are tried first, and then the attempts that start from the lowest energy. Those that have broken down go last, and a run whose worker was stopped or killed counts as such.
+- Seeds are tried first, and then the attempts that start from the lowest energy. Those that have broken down since their last answer go last, and a run whose worker was stopped or killed counts as such.
 - A scan can finish with points that have no energy, if the calculator answered `none`. Their cells in the grid are empty.
 - `grid`, `shape` and `ancestry` work during a scan, and say on standard error that it isn't finished.
 - `status` shows a dead worker's run as running until another worker notices it. A suspended worker keeps its claim, and one that's suspended while it writes to the journal holds up the rest.

@@ -46,7 +46,7 @@ pub type Scan {
   pub readonly owed: Set<Attempt>,
   pub readonly running: Map<RunId, Run> = Map(),
   pub readonly run_count: Int = 0,
-  // How many runs of each attempt have gone unanswered.
+  // How many runs of each attempt have gone unanswered since it last had an answer.
   pub readonly breakdowns: Map<Attempt, Int> = Map(),
 }
   claim every id, run in @running { run.id == id and id <= @run_count }
@@ -242,6 +242,7 @@ pub fn Scan.end_run(edit self, id: RunId, outcome: Outcome) {
     }
   }
 
+  if outcome is not :unanswered { @breakdowns.swap_remove(attempt) }
   @running.swap_remove(id)
 }
 
