@@ -77,3 +77,14 @@ grep -q 'owed after 1 breakdown' summary || fail "$(cat summary)"
 "$PROGRAM" init ends --seed seed 0 0 --step 180
 LINGER=0.3 timeout 50 "$PROGRAM" work ends --calculator ./untidy --max-breakdowns 1 > summary
 grep -qx 'finished: 0 of 4 points have an energy, after 1 run' summary || fail "$(cat summary)"
+
+# Output that can't be written is a failure like any other.
+"$PROGRAM" init full --seed seed 0 0 --step 180
+printf '#!/bin/sh\necho -1 > "$1/energy"\necho shape > "$1/shape"\n' > flat
+chmod +x flat
+for command in "work --calculator ./flat" status grid ancestry "shape --at 0 0"; do
+  code=0
+  "$PROGRAM" $command full > /dev/full 2> log || code=$?
+  [ "$code" = 1 ] || fail "on a full disk, $command gave exit code $code"
+  grep -q '^anglescan: .*the disk is full' log || fail "$(cat log)"
+done
