@@ -28,4 +28,4 @@
 - A bad last line in the journal is taken for a crash's, and its work is done again. Any other damage stops every command, and names its line. That includes a bad line with even one byte after it, and an end that's plainly several lines run together or is over 256 bytes, with or without a line break. To go on, stop the workers, and delete that line and all after it.
 - Nothing in `runs/` is cleaned up. It can be deleted whenever no worker is running.
 - Files follow the umask, so several users can share a scan if theirs lets the group write.
-- A wrong command line exits with 2, and any other failure with 1.
+- A wrong command line exits with 2, and any other failure with 1. A signal or a closed pipe ends a command as it does other programs.

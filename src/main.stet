@@ -88,11 +88,11 @@ fn work(scan_folder: ScanFolder, options: Work) {
     worker.work(scan_folder, tool, options.max_breakdowns)
   })
 
-  Console.print(summary)
+  print_lines([summary])
 }
 
 fn print_lines(lines: [Text]) {
-  for line in lines { Console.print(line) }
+  io.with_stdout(add => for line in lines { add("{line}\n") })
 }
 
 fn show_status(scan_folder: ScanFolder) -> u8 {
