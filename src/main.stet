@@ -135,6 +135,10 @@ fn show_shape(scan_folder: ScanFolder, options: Shape) {
 }
 
 fn run(action: Action) -> u8 {
+  // Scripts take 0 from these two commands to mean that the scan is finished.
+  claim if succeeds and action is :status(_) { last show_status returned code and result == code }
+  claim if succeeds and action is :work(_, _) { worker.work returned _ }
+
   match action {
     :init(top, options) => init(ScanFolder { top: top.path() }, options)
     :work(top, options) => work(ScanFolder { top: top.path() }, options)

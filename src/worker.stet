@@ -63,9 +63,10 @@ fn Worker.find_work(edit self) -> Next {
   }
 
   // A run is locked before it's announced, and is only taken over once its lock was found free.
-  claim before Replica.record(_, _, event) {
+  claim before Replica.record(replica, _, event) {
     match event {
-      :started(started) => any ScanFolder.lock_claim(_, id) returned _ { id == started.run }
+      :started(started) => started.run == replica.replay.scan.run_count + 1
+        and any ScanFolder.lock_claim(_, id) returned _ { id == started.run }
       :ended(ended) => ended.outcome == :unanswered
         and any ScanFolder.is_claimed(_, id) returned is_held { id == ended.run and not is_held }
     }
@@ -101,6 +102,20 @@ fn Worker.find_work(edit self) -> Next {
 }
 
 fn Worker.calculate(edit self, held: Claim, tool: Calculator) -> Answer {
+  // The calculator is given the run's own point and shape, and what's reported is its answer.
+  claim before Calculator.run(_, _, shape, point, _) {
+    point == held.run.attempt.point
+      and last ScanFolder.read_shape(_, id) returned saved
+      and id == held.run.start
+      and saved == shape
+  }
+
+  claim before Worker.report(_, reported_run, reported) {
+    reported_run == held.run and last Calculator.run returned given and given == reported
+  }
+
+  claim if succeeds { Worker.report returned _ }
+
   run = held.run
   start = @scan_folder.read_shape(run.start)
   run_folder = @scan_folder.run_folder(run.id)
