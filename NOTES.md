@@ -2,9 +2,14 @@
 
 ## Open questions about the spec
 - **Is a result recorded if it's lower, but within the tolerance?** Here it is, with its shape, so a point always has the lowest energy that was reported for it. It reopens nothing.
-- **Do small improvements add up?** Here they don't: each is measured from the point's recorded energy. So a point can creep down by more than the tolerance in all without reopening its neighbors.
-- **Does an attempt whose calculator crashed count as done?** Here it stays owed, so that one broken machine can't use up the scan's attempts. Only the calculator can say that an attempt has no result.
+- **Do small improvements add up?** Here they don't: each is measured from the point's recorded energy. So a point can creep down by more than the tolerance in all without reopening its neighbors. With a tolerance of 1, results of -1, -1.9 and -2.8 leave the neighbors tried only from the first shape. The alternative is to measure from the energy that last reopened them, which costs more runs.
+- **Does an attempt whose calculator crashed count as done?** Here it stays owed, so that one broken machine can't use up the scan's attempts. Only the calculator can say that an attempt has no result. So an attempt that crashes everywhere makes every worker give up, and idle ones do so while there's still work to come. The alternative is to drop it after some number of breakdowns, and finish without it.
 - **May a power cut leave more than one bad line?** Here that's damage, even at the journal's end, since it can't be told from losing results that were saved. So on a file system that shows old bytes after a crash, a scan may stop until the rubbish is deleted.
+- **Does rule 1 have to hold on a disk that damages what it has saved?** Here it doesn't always. A journal that's cut short, or is damaged within its last 256 bytes, may be taken for a crash's, so an energy can rise until that work is done again. A damaged file in `shapes/` is used and printed as it is. The alternative is a second file with the journal's saved length, and a checksum for each shape, which changes the folder's format.
+- **Does an abandoned calculation count as running?** Here it doesn't once its run has been ended. So if the `stet-exec` process that watches a calculator is itself killed with SIGKILL, what the calculator started may outlive the scan. Its answer is never used. The alternative is a control group for each run, which needs the machine's support.
+- **Should a worker wait for a scan that doesn't exist yet?** Here it fails, so that a mistyped folder is noticed.
+- **Should a scan's folder hold its calculator, or links to scratch space?** Here both are refused, since the program may only run what's outside that folder, and follows no link out of it. The alternative is to widen the limits in package.stet.
+- **Should a scan be readable where nothing can be synced, as in a squashfs archive?** Here it has to be copied out first, since a command syncs the journal before it shows anything.
 
 ## Rules that must always hold
 1. A point's recorded energy never rises, whatever order results arrive in.
