@@ -37,8 +37,26 @@ fn flaky(letters: Str) -> u8 {
   }
 }
 
+// A calculator that's given some points, as in `picky-0_180+90_0`. It crashes at once at those, and
+// answers -1 after a second anywhere else.
+fn picky(points: Str) -> u8 {
+  run_folder: Path = "{Env.args()[0]}"
+  angles = io.read_text("{run_folder}/angles") catch _ { return 1 }
+  if points.split('+').has(angles.trim().replace(" ", "_")) { return 7 }
+  _ = tasks.sleep(1s)
+  for name in ["energy", "shape"] {
+    io.save("{run_folder}/{name}", "-1", durable: false) catch _ { return 1 }
+  }
+
+  0
+}
+
 fn fake_calculator(name: Str) -> u8 {
-  if name.strip_prefix("flaky-") is some(letters) { flaky(letters) } else { carry() }
+  match name.cut('-') {
+    ("flaky", some(letters)) => flaky(letters)
+    ("picky", some(points)) => picky(points)
+    else => carry()
+  }
 }
 
 fn with_tool(scene: fn()) {
@@ -219,6 +237,25 @@ test "a worker only gives up for breakdowns in a row" with scenarios {
     expect ended.exit_code == flakiness.exit_code and saved_scan().run_count == flakiness.runs
     expect ended.stderr.count("exited with 7") == flakiness.letters.count("x")
     expect saved_scan().is_finished() == (flakiness.exit_code == 0)
+  })
+}
+
+test "workers outlast an attempt that always crashes, and then leave it owed" with scenarios {
+  with_scan("--seed high 0 0 --seed high 0 180 --step 90", () => {
+    command = "work scan --calculator picky-0_180 --max-breakdowns 6"
+    workers = List.filled_by(4, _ => start_command(command))
+    while saved_scan().best.size < 15 {
+      expect workers.all(running => running.exit_code() is none)
+      wait(100ms)
+    }
+
+    for running in workers {
+      expect running.wait_for_exit(1m) == 1 and running.stderr().count(": -1.0") >= 10
+    }
+
+    expect run_command("status scan").stdout
+      .starts_with("in progress: 15 of 16 points have an energy, with 0 running and 5 owed\n")
+    expect run_command(work_command).stdout.starts_with("finished: 16 of 16 points")
   })
 }
 
