@@ -1,6 +1,7 @@
 // These tests run the real main on a simulated machine.
 import exec { Script }
 import io
+import json
 import system { Disk }
 import tasks
 import unix
@@ -8,7 +9,8 @@ import server/scenarios {
   CommandResult, check_all_or_nothing, check_concurrent, main_host, power_loss, read_file,
   remove_file, run_command, start_command, wait, write_file,
 }
-import ./journal
+import ./journal { Event }
+import ./scan { Attempt, RunId }
 
 // A calculator that takes ten seconds. Its shapes are just their own energies, and it leaves them
 // as they are, so the lowest seed should win everywhere.
@@ -256,6 +258,60 @@ test "workers outlast an attempt that always crashes, and then leave it owed" wi
     expect run_command("status scan").stdout
       .starts_with("in progress: 15 of 16 points have an energy, with 0 running and 5 owed\n")
     expect run_command(work_command).stdout.starts_with("finished: 16 of 16 points")
+  })
+}
+
+// A point of a grid of 3 by 3.
+type Cell = Int where 0 <= it < 9
+type Cells = List<Cell> where 1 <= it.size <= 3
+
+fn point_at(cell: Cell) -> Point { Point(cell / 3 * 120, cell % 3 * 120) }
+
+data Lab { seeds: Cells, hopeless: Cells, workers: Workers, max_breakdowns: Patience }
+type Workers = Int where 1 <= it <= 4
+type Patience = Int where 1 <= it <= 6
+
+// The run in which each attempt was first tried.
+fn first_tries() -> Map<Attempt, RunId> {
+  var runs = Map<Attempt, RunId>()
+  for line in journal_text().lines()[1..] {
+    if json.decode_saved<Event>(line[line.find_or_end('{')..]) is :started(started) {
+      _ = runs.get_or_insert(started.attempt, started.run)
+    }
+  }
+
+  runs
+}
+
+test "retries cost no worker while there's work to come, and do end" (lab: Lab) with scenarios {
+  seeds = lab.seeds.map(point_at).map(point => "--seed high {point.first} {point.second}")
+  hopeless = lab.hopeless.map(point_at)
+  tool = "picky-" + hopeless.map(point => "{point.first}_{point.second}").join("+")
+  with_scan("{seeds.join(" ")} --step 120", () => {
+    command = "work scan --calculator {tool} --max-breakdowns {lab.max_breakdowns}"
+    workers = List.filled_by(lab.workers, _ => start_command(command))
+    for _ in 0..60 {
+      wait(1s)
+      state = saved_scan()
+      waiting = state.owed.keys() + state.running.values().map(run => run.attempt)
+      if waiting.all(attempt => hopeless.has(attempt.point)) { break }
+
+      // A worker has only left if it was the first to try enough attempts that broke down.
+      for left in workers.filter(running => running.exit_code() is not none) {
+        found_broken = first_tries().count((attempt, id) => {
+          hopeless.has(attempt.point) and left.stderr().contains("run {id}:")
+        })
+
+        expect found_broken >= lab.max_breakdowns
+      }
+    }
+
+    for running in workers { expect running.wait_for_exit(1m) == 1 }
+    state = saved_scan()
+    expect state.running.is_empty()
+    for attempt, _ in first_tries() {
+      expect state.owed.has(attempt) == hopeless.has(attempt.point)
+    }
   })
 }
 
