@@ -3,7 +3,6 @@
 ## Open questions about the spec
 - **Is a result recorded if it's lower, but within the tolerance?** Here it is, with its shape, so a point always has the lowest energy that was reported for it. It reopens nothing.
 - **Do small improvements add up?** Here they don't: each is measured from the point's recorded energy. So a point can creep down by more than the tolerance in all without reopening its neighbors. With a tolerance of 1, results of -1, -1.9 and -2.8 leave the neighbors tried only from the first shape. The alternative is to measure from the energy that last reopened them, which costs more runs.
-- **Does an attempt whose calculator crashed count as done?** Here it stays owed, so that one broken machine can't use up the scan's attempts. Only the calculator can say that an attempt has no result. So an attempt that crashes everywhere makes every worker give up, and idle ones do so while there's still work to come. The alternative is to drop it after some number of breakdowns, and finish without it.
 - **May a power cut leave more than one bad line?** Here that's damage, even at the journal's end, since it can't be told from losing results that were saved. So on a file system that shows old bytes after a crash, a scan may stop until the rubbish is deleted.
 - **Does rule 1 have to hold on a disk that damages what it has saved?** Here it doesn't always. A journal that's cut short, or is damaged within its last 256 bytes, may be taken for a crash's, so an energy can rise until that work is done again. A damaged file in `shapes/` is used and printed as it is. The alternative is a second file with the journal's saved length, and a checksum for each shape, which changes the folder's format.
 - **Does an abandoned calculation count as running?** Here it doesn't once its run has been ended. So if the `stet-exec` process that watches a calculator is itself killed with SIGKILL, what the calculator started may outlive the scan. Its answer is never used. The alternative is a control group for each run, which needs the machine's support.
@@ -18,6 +17,7 @@
 4. No attempt is lost: it's owed or running until a calculator answers it, even if its worker is killed or the power fails.
 5. No two workers are given the same owed attempt.
 6. Each calculation starts from a seed or from a neighbor's best shape, and every winning shape can be traced back to a seed.
+7. An attempt that always crashes doesn't, by being retried, cost workers while other runs are in progress. Nor is it retried forever.
 
 ## Other rules
 - A step is a whole number of degrees that divides 360, up to 180. The grid's angles are its multiples, and are shown from above -180 up to 180. Any spelling is accepted, so 270 is -90.
@@ -26,6 +26,9 @@
 - Of two equal results, the earlier keeps the point. An improvement of exactly the tolerance reopens nothing.
 - If a point improves twice before a neighbor has been tried from it, that's one attempt, from the later shape.
 - Seeds are tried first, and then the attempts that start from the lowest energy. Those that have broken down since their last answer go last, and a run whose worker was stopped or killed counts as such.
+- Only the calculator can say that an attempt has no result. One that breaks down stays owed, so that a broken machine can't use up the scan's attempts. Once only hopeless attempts remain, every worker gives up.
+- While another run is in progress, a worker passes over each attempt on which its own calculator has broken down since that attempt's last answer. A worker that's started again has no such memory.
+- Whether a breakdown counts toward giving up is settled as the attempt is taken. It doesn't if another run is in progress and the attempt has broken down since its last answer, for any worker.
 - A scan can finish with points that have no energy, if the calculator answered `none`. Their cells in the grid are empty.
 - `grid`, `shape` and `ancestry` work during a scan, and say on standard error that it isn't finished.
 - `status` shows a dead worker's run as running until another worker notices it. A suspended worker keeps its claim, and one that's suspended while it writes to the journal holds up the rest.

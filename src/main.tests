@@ -6,8 +6,8 @@ import system { Disk }
 import tasks
 import unix
 import server/scenarios {
-  CommandResult, check_all_or_nothing, check_concurrent, main_host, power_loss, read_file,
-  remove_file, run_command, start_command, wait, write_file,
+  CommandResult, HostProcess, check_all_or_nothing, check_concurrent, main_host, power_loss,
+  read_file, remove_file, run_command, start_command, wait, write_file,
 }
 import ./journal { Event }
 import ./scan { Attempt, RunId }
@@ -57,6 +57,10 @@ fn fake_calculator(name: Str) -> u8 {
   match name.cut('-') {
     ("flaky", some(letters)) => flaky(letters)
     ("picky", some(points)) => picky(points)
+    ("slow", none) => {
+      _ = tasks.sleep(24h)
+      1
+    }
     else => carry()
   }
 }
@@ -242,6 +246,49 @@ test "a worker only gives up for breakdowns in a row" with scenarios {
   })
 }
 
+// Starts a worker whose first run stays in progress.
+fn start_slow_worker() -> HostProcess {
+  slow = start_command("work scan --calculator slow")
+  wait(1s)
+  slow
+}
+
+// Run 1 stays in progress, and another worker has broken down on seed 1 in run 2. This
+// worker then takes seeds 2 and 3, which are fresh, and retries seed 1 in run 5.
+table Retry        | letters: Str | max_breakdowns: Int | exit_code: Int? | runs: Int {
+  fresh_ones_count | "aaxx"       | 2                   | 1               | 4
+  retry_adds_none  | "aaxxx"      | 3                   | none            | 5
+  answer_resets    | "aaxxaxxx"   | 3                   | 1               | 8
+}
+
+test "while a run is in progress, only fresh attempts count toward giving up" with scenarios {
+  retry = each(Retry.all)
+  with_scan("--seed low 0 0 ".repeat(4) + "--step 90", () => {
+    _ = start_slow_worker()
+    expect run_command("work scan --calculator flaky-ax --max-breakdowns 1").exit_code == 1
+    retrying = start_command(
+      "work scan --calculator flaky-{retry.letters} --max-breakdowns {retry.max_breakdowns}"
+    )
+
+    wait(10m)
+    expect retrying.exit_code() == retry.exit_code and saved_scan().run_count == retry.runs
+  })
+}
+
+test "a retry that breaks down doesn't reset a worker's breakdowns in a row" with scenarios {
+  with_scan("--seed low 0 0 ".repeat(3) + "--step 90", () => {
+    slow = start_slow_worker()
+    expect run_command("work scan --calculator picky-0_0 --max-breakdowns 1").exit_code == 1
+    retrying = start_command("work scan --calculator picky-0_0 --max-breakdowns 2")
+    wait(10m)
+    expect retrying.exit_code() is none and saved_scan().run_count == 4
+
+    // With nothing in progress, its next breakdown counts, and is its second.
+    slow.signal(:kill)
+    expect retrying.wait_for_exit(1m) == 1 and saved_scan().run_count == 5
+  })
+}
+
 test "workers outlast an attempt that always crashes, and then leave it owed" with scenarios {
   with_scan("--seed high 0 0 --seed high 0 180 --step 90", () => {
     command = "work scan --calculator picky-0_180 --max-breakdowns 6"
@@ -317,9 +364,7 @@ test "retries cost no worker while there's work to come, and do end" (lab: Lab) 
 
 test "a slow run keeps its claim, and a dead worker's is taken over" with scenarios {
   with_scan("--seed low 0 0 --step 180", () => {
-    Exec.register("slow", Script { steps: [:sleep(24h)] })
-    slow = start_command("work scan --calculator slow")
-    wait(1s)
+    slow = start_slow_worker()
     idle = start_command(work_command)
     wait(10m)
     expect idle.exit_code() is none and idle.stderr() == ""

@@ -26,9 +26,9 @@ pub fn status(state: Scan) -> List<Text> {
     lines.push("run {run.id}: {describe(state.plan, run.attempt)}: claimed by {worker}")
   }
 
-  for attempt, count in state.breakdowns {
+  for attempt, runs in state.breakdowns {
     if not state.owed.has(attempt) { continue }
-    breakdowns = count.with_noun("breakdown", "breakdowns")
+    breakdowns = runs.size.with_noun("breakdown", "breakdowns")
     lines.push("owed after {breakdowns}: {describe(state.plan, attempt)}")
   }
 

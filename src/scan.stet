@@ -46,8 +46,8 @@ pub type Scan {
   pub readonly owed: Set<Attempt>,
   pub readonly running: Map<RunId, Run> = Map(),
   pub readonly run_count: Int = 0,
-  // How many runs of each attempt have gone unanswered since it last had an answer.
-  pub readonly breakdowns: Map<Attempt, Int> = Map(),
+  // The runs of each attempt that have gone unanswered since it last had an answer.
+  pub readonly breakdowns: Map<Attempt, List<RunId>> = Map(),
 }
   claim every id, run in @running { run.id == id and id <= @run_count }
   claim every id, win in @wins { win.run == id and id <= @run_count and not @running.has(id) }
@@ -138,16 +138,44 @@ pub fn Scan.next_run_id(self) -> RunId { @run_count + 1 }
 
 // Seeds go first, and then the attempts that start from the lowest energy, whose results are the
 // least likely to be beaten later. Those that have broken down go last, so as to hold nothing up.
-pub fn Scan.next_attempt(self) -> Attempt? {
-  claim if result is some(attempt) { @owed.has(attempt) } else { @owed.is_empty() }
+// `own_breakdowns` has the runs in which the asking worker's calculator broke down.
+pub fn Scan.next_attempt(self, own_breakdowns: Set<RunId>) -> Attempt? {
+  claim if result is some(attempt) {
+    @owed.has(attempt) and (@running.is_empty() or not @broke_down_in(attempt, own_breakdowns))
+  } else {
+    every attempt in @owed { @broke_down_in(attempt, own_breakdowns) }
+  }
 
-  @owed.keys().min_by(attempt => {
-    breakdowns = @breakdowns.get(attempt) else 0
+  // Workers never all wait for each other.
+  claim if result is none and @running.is_empty() { @owed.is_empty() }
+
+  var choices = @owed.keys()
+  choices.retain(attempt => not @is_left_to_others(attempt, own_breakdowns))
+  choices.min_by(attempt => {
+    breakdowns = @breakdowns.get(attempt)?.size else 0
     match attempt.source {
       :seed(_) => (breakdowns, Int.min_value())
       :neighbor(point) => (breakdowns, @best[point].energy.units)
     }
   })
+}
+
+spec fn Scan.broke_down_in(self, attempt: Attempt, runs: Set<RunId>) -> Bool {
+  any id in runs { (@breakdowns.get(attempt) else []).has(id) }
+}
+
+// A run in progress may open more work, so a worker waits for that and doesn't repeat what it has
+// broken down on. Runs are told apart by number, since workers' names needn't be unique.
+fn Scan.is_left_to_others(self, attempt: Attempt, own_breakdowns: Set<RunId>) -> Bool {
+  not @running.is_empty()
+    and @breakdowns.get(attempt) is some(runs)
+    and runs.any(id => own_breakdowns.has(id))
+}
+
+// Whether a worker that takes this attempt now may break down on it without that being counted.
+// With nothing in progress it always counts, so that a hopeless attempt isn't retried forever.
+pub fn Scan.excuses_breakdown(self, attempt: Attempt) -> Bool {
+  not @running.is_empty() and @breakdowns.has(attempt)
 }
 
 // Gives an owed attempt to a worker.
@@ -170,8 +198,9 @@ pub fn Scan.start_run(edit self, attempt: Attempt, worker: Str) {
       and @starts_from_best(run)
   }
 
-  // It leaves the results alone.
+  // It leaves the results and the breakdowns alone.
   claim identical(@best, old @best) and identical(@wins, old @wins)
+  claim identical(@breakdowns, old @breakdowns)
 
   if not @owed.has(attempt) { fail Refusal.not_owed }
   start: ShapeId = match attempt.source {
@@ -226,6 +255,22 @@ pub fn Scan.end_run(edit self, id: RunId, outcome: Outcome) {
     (old @wins).has(other) or (other == id and @best.get(win.point) == win)
   }
 
+  // A breakdown is held against its own attempt, until that has an answer.
+  claim if (old @running).get(id) is some(run) {
+    if outcome is :unanswered {
+      @breakdowns.get(run.attempt) is some(runs)
+        and runs == ((old @breakdowns).get(run.attempt) else []) + [id]
+    } else {
+      not @breakdowns.has(run.attempt)
+    }
+  }
+
+  claim if (old @running).get(id) is some(run) {
+    every other: Attempt {
+      other == run.attempt or @breakdowns.get(other) == (old @breakdowns).get(other)
+    }
+  }
+
   run = @running.get(id) else fail Refusal.not_running
   (attempt, parent) = (run.attempt, run.start)
   match outcome {
@@ -238,7 +283,7 @@ pub fn Scan.end_run(edit self, id: RunId, outcome: Outcome) {
     :no_result => {}
     :unanswered => {
       @owed.add(attempt)
-      @breakdowns.increment(attempt)
+      @breakdowns.get_or_insert(attempt, []).push(id)
     }
   }
 

@@ -110,12 +110,12 @@ test "seeds go first, then the lowest start, and what broke down goes last" {
   var scan = scan_with_seeds([corner, Point(0, 0), Point(90, 0)])
   scan.solve_seed(0, 10)
   scan.solve_seed(1, 5)
-  expect scan.next_attempt()?.source == :seed(2)
+  expect scan.next_attempt(Set())?.source == :seed(2)
   broken = scan.begin_seed(2)
   scan.end_run(broken, :unanswered)
-  expect scan.next_attempt()?.source == :neighbor(Point(0, 0))
+  expect scan.next_attempt(Set())?.source == :neighbor(Point(0, 0))
   scan.dismiss_reopened()
-  expect scan.next_attempt()?.source == :seed(2)
+  expect scan.next_attempt(Set())?.source == :seed(2)
 }
 
 test "an attempt that was answered after a breakdown is reopened like any other" {
@@ -129,10 +129,41 @@ test "an attempt that was answered after a breakdown is reopened like any other"
   scan.solve_seed(2, 7)
   expect reports.status(scan) == [reports.summary(scan)]
   for _ in 0..4 {
-    attempt = scan.next_attempt() else panic("eight are owed")
+    attempt = scan.next_attempt(Set()) else panic("eight are owed")
     expect attempt.source == :neighbor(corner)
     _ = scan.begin(attempt)
   }
+}
+
+test "while a run is in progress, a worker passes over what it has broken down on" {
+  var scan = scan_with_seeds([corner, corner, corner])
+  (own, others) = (scan.begin_seed(0), scan.begin_seed(1))
+  scan.end_run(own, :unanswered)
+  scan.end_run(others, :unanswered)
+  slow = scan.begin_seed(2)
+  expect scan.next_attempt(Set.of([own]))?.source == :seed(1)
+  expect scan.next_attempt(Set.of([others]))?.source == :seed(0)
+  expect scan.next_attempt(Set.of([own, others])) is none
+
+  scan.end_run(slow, :no_result)
+  expect scan.next_attempt(Set.of([own, others])) == scan.next_attempt(Set())
+}
+
+test "a worker's breakdown is forgotten at an answer, even if another's follows" {
+  var scan = scan_with_seeds([corner, corner, corner])
+  _ = scan.begin_seed(2)
+  scan.solve_seed(0, 10)
+  attempt = scan.reopened()[0]
+  own = scan.begin(attempt)
+  scan.end_run(own, :unanswered)
+  scan.dismiss_reopened()
+
+  scan.solve_seed(1, 5)
+  others = scan.begin(attempt)
+  scan.end_run(others, :unanswered)
+  for fresh in scan.reopened().filter(owed => owed != attempt) { _ = scan.begin(fresh) }
+  expect scan.next_attempt(Set.of([own])) == attempt
+  expect scan.next_attempt(Set.of([others])) is none
 }
 
 // The numbers choose among the running attempts.
@@ -142,7 +173,7 @@ type Move = start | answer(u8) | break_down(u8)
 fn Scan.play(edit self, move: Move) {
   runs = @running.values()
   match move {
-    :start => if @next_attempt() is some(attempt) { @start_run(attempt, "worker") }
+    :start => if @next_attempt(Set()) is some(attempt) { @start_run(attempt, "worker") }
     :answer(_) | :break_down(_) if runs.is_empty() => {}
     :break_down(choice) => @end_run(runs[choice % runs.size].id, :unanswered)
     :answer(choice) => {

@@ -8,16 +8,22 @@ import ./calculator { Answer, Calculator }
 import ./folder { ScanFolder }
 import ./journal { Ended, Started }
 import ./reports
-import ./scan { Outcome, Run }
+import ./scan { Outcome, Run, RunId }
 import ./turns { Replica }
 
 // An idle worker polls, since inotify reports neither a released lock nor another machine's writes.
 const shortest_pause = 20ms
 const longest_pause = 2s
 
-type Worker { scan_folder: ScanFolder, name: Text, replica: Replica }
+type Worker {
+  scan_folder: ScanFolder,
+  name: Text,
+  replica: Replica,
+  own_breakdowns: Set<RunId> = Set(),
+}
 
-type Claim { run: Run, lock: io.File }
+// If it's excused, a breakdown in this run doesn't count toward giving up.
+type Claim { run: Run, lock: io.File, is_excused: Bool }
 type Next = calculate(Claim) | wait | finished
 
 // Returns the scan's summary once it's finished.
@@ -25,7 +31,7 @@ pub fn work(scan_folder: ScanFolder, tool: Calculator, max_breakdowns: Int) -> T
   claim if succeeds { last scan.Scan.is_finished returned true }
 
   var worker = Worker { scan_folder, name: own_name(), replica: Replica(scan_folder) }
-  var pause = shortest_pause, breakdowns = 0
+  var pause = shortest_pause, breakdowns_in_a_row = 0
   loop {
     stop_if_canceled()
     match worker.find_work() {
@@ -36,8 +42,14 @@ pub fn work(scan_folder: ScanFolder, tool: Calculator, max_breakdowns: Int) -> T
       }
       :calculate(held) => {
         pause = shortest_pause
-        breakdowns = if worker.calculate(held, tool) is :broke_down(_) { breakdowns + 1 } else { 0 }
-        if breakdowns >= max_breakdowns {
+        if worker.calculate(held, tool) is :broke_down(_) {
+          worker.own_breakdowns.add(held.run.id)
+          if not held.is_excused { breakdowns_in_a_row += 1 }
+        } else {
+          breakdowns_in_a_row = 0
+        }
+
+        if breakdowns_in_a_row >= max_breakdowns {
           fail error.other("the calculator keeps breaking down, and its attempts are still owed")
         }
       }
@@ -79,12 +91,14 @@ fn Worker.find_work(edit self) -> Next {
     @scan_folder.remove_claim(id)
   }
 
-  next: Next = if @replica.replay.scan.next_attempt() is some(attempt) {
+  next: Next = if @replica.replay.scan.next_attempt(@own_breakdowns) is some(attempt) {
+    is_excused = @replica.replay.scan.excuses_breakdown(attempt)
+
     // The lock comes first, so that the run never looks abandoned.
     id = @replica.replay.scan.next_run_id()
     lock = @scan_folder.lock_claim(id)
     @replica.record(edit turn, :started(Started { run: id, attempt, worker: @name }))
-    :calculate(Claim { run: @replica.replay.scan.running[id], lock })
+    :calculate(Claim { run: @replica.replay.scan.running[id], lock, is_excused })
   } else if @replica.replay.scan.is_finished() {
     :finished
   } else {
