@@ -459,6 +459,83 @@ test "a bad last line's work is done again" with scenarios {
   })
 }
 
+const two_atoms = "C 0 0 0\nH 0 0 1\n"
+
+fn is_refusal(ended: CommandResult, file: Str) -> Bool {
+  ended.exit_code == 1 and ended.stdout == "" and ended.stderr.contains(`"` + file + `"`)
+}
+
+test "a winning shape that has changed isn't printed" with scenarios {
+  with_scan("--seed low 0 0 --step 180", () => {
+    expect run_command(work_command).exit_code == 0
+    write_file("scan/shapes/run-1", "-3")
+    expect is_refusal(run_command("shape scan --at 0 0"), "scan/shapes/run-1")
+    expect run_command("shape scan --at 0 180") == CommandResult { stdout: "-2" }
+
+    write_file("scan/shapes/run-1", "-2")
+    expect run_command("shape scan --at 0 0") == CommandResult { stdout: "-2" }
+  })
+}
+
+test "no calculator is run on a seed that has lost an atom" with scenarios {
+  with_tool(() => {
+    write_file("seed", two_atoms)
+    expect run_command("init scan --seed seed 0 0 --step 180") == CommandResult {}
+    write_file("scan/shapes/seed-0", "C 0 0 0\n")
+    Exec.register("false", Script { code: 1 })
+    expect is_refusal(run_command("work scan --calculator false"), "scan/shapes/seed-0")
+    expect read_file("scan/runs/1/start") is none
+    expect run_command("status scan").stdout
+      == "in progress: 0 of 4 points have an energy, with 0 running and 1 owed\n"
+  })
+}
+
+// This was written before shapes had checksums.
+const older_journal: List<Text> = [
+  `b83be676 1 {"grid":{"first_step":180,"second_step":180},"tolerance":0.000010000,"seeds":[{"point":{"first":0,"second":0},"name":"seed"}]}`,
+  `b31f4401 2 {"started":{"run":1,"attempt":{"point":{"first":0,"second":0},"source":{"seed":0}},"worker":"7"}}`,
+  `6efc5f14 3 {"ended":{"run":1,"outcome":{"solved":-1.000000000}}}`,
+  `6b2fc55a 4 {"started":{"run":2,"attempt":{"point":{"first":180,"second":0},"source":{"neighbor":{"first":0,"second":0}}},"worker":"7"}}`,
+  `31f98c83 5 {"ended":{"run":2,"outcome":"no_result"}}`,
+  `71f5ada8 6 {"started":{"run":3,"attempt":{"point":{"first":0,"second":180},"source":{"neighbor":{"first":0,"second":0}}},"worker":"7"}}`,
+  `1a55f17b 7 {"ended":{"run":3,"outcome":"no_result"}}`,
+]
+
+// Puts these lines of that journal in place of a new scan's.
+fn with_older_scan(line_count: Int, scene: fn()) {
+  with_scan("--seed low 0 0 --step 180", () => {
+    write_file("scan/journal", older_journal[..line_count].join("\n") + "\n")
+    write_file("scan/shapes/seed-0", two_atoms)
+    scene()
+  })
+}
+
+test "an older scan's shape isn't printed if it's empty or missing" with scenarios {
+  with_older_scan(7, () => {
+    if each(true, false) { write_file("scan/shapes/run-1", "") }
+    expect is_refusal(run_command("shape scan --at 0 0"), "scan/shapes/run-1")
+    expect run_command("grid scan")
+      == CommandResult { stdout: "angle,0,180\n0,-1.000000000,\n180,,\n" }
+
+    write_file("scan/shapes/run-1", two_atoms)
+    expect run_command("shape scan --at 0 0") == CommandResult { stdout: two_atoms }
+  })
+}
+
+test "an older scan waits for a shape that's empty or missing, and then finishes" with scenarios {
+  (line_count, file) = each((1, "scan/shapes/seed-0"), (3, "scan/shapes/run-1"))
+  with_older_scan(line_count, () => {
+    write_file(file, "")
+    if each(true, false) { remove_file(file) }
+    expect is_refusal(run_command(work_command), file)
+
+    write_file(file, "-1")
+    expect run_command(work_command).stdout
+      == "finished: 4 of 4 points have an energy, after 9 runs\n"
+    expect run_command("shape scan --at 180 180") == CommandResult { stdout: "-1" }
+  })
+}
+
 fn saved_scan() -> Scan { journal.Replay(journal_text()).scan }
 
 test "a worker can run on a host of any name" with scenarios {
