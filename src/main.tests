@@ -7,10 +7,10 @@ import tasks
 import unix
 import server/scenarios {
   CommandResult, HostProcess, check_all_or_nothing, check_concurrent, main_host, power_loss,
-  read_file, remove_file, run_command, start_command, wait, write_file,
+  read_file, read_file_bytes, remove_file, run_command, start_command, wait, write_file,
 }
-import ./journal { Event }
-import ./scan { Attempt, RunId }
+import ./journal { Event, Started }
+import ./scan { Attempt, RunId, ShapeId }
 
 // A calculator that takes ten seconds. Its shapes are just their own energies, and it leaves them
 // as they are, so the lowest seed should win everywhere.
@@ -53,10 +53,27 @@ fn picky(points: Str) -> u8 {
   0
 }
 
+// A calculator that takes ten seconds to answer -1. It adds its angles to the shape, so that no two
+// shapes are alike.
+fn trail() -> u8 {
+  run_folder: Path = "{Env.args()[0]}"
+  _ = tasks.sleep(10s)
+  {
+    shape = io.read("{run_folder}/start") + io.read("{run_folder}/angles")
+    io.save("{run_folder}/shape", shape, durable: false)
+    io.save("{run_folder}/energy", "-1", durable: false)
+  } catch _ {
+    return 1
+  }
+
+  0
+}
+
 fn fake_calculator(name: Str) -> u8 {
   match name.cut('-') {
     ("flaky", some(letters)) => flaky(letters)
     ("picky", some(points)) => picky(points)
+    ("trail", none) => trail()
     ("slow", none) => {
       _ = tasks.sleep(24h)
       1
@@ -318,15 +335,17 @@ data Lab { seeds: Cells, hopeless: Cells, workers: Workers, max_breakdowns: Pati
 type Workers = Int where 1 <= it <= 4
 type Patience = Int where 1 <= it <= 6
 
+fn started_runs() -> List<Started> {
+  journal_text().lines()[1..].filter_map(line => {
+    :started(started) = json.decode_saved<Event>(line[line.find_or_end('{')..]) else return none
+    started
+  })
+}
+
 // The run in which each attempt was first tried.
 fn first_tries() -> Map<Attempt, RunId> {
   var runs = Map<Attempt, RunId>()
-  for line in journal_text().lines()[1..] {
-    if json.decode_saved<Event>(line[line.find_or_end('{')..]) is :started(started) {
-      _ = runs.get_or_insert(started.attempt, started.run)
-    }
-  }
-
+  for started in started_runs() { _ = runs.get_or_insert(started.attempt, started.run) }
   runs
 }
 
@@ -487,6 +506,88 @@ test "no calculator is run on a seed that has lost an atom" with scenarios {
     expect read_file("scan/runs/1/start") is none
     expect run_command("status scan").stdout
       == "in progress: 0 of 4 points have an energy, with 0 running and 1 owed\n"
+  })
+}
+
+// The numbers choose a byte, a length or another shape.
+type Damage = remove | cut(u8) | change(u8) | add(u8) | replace(u8)
+
+fn Damage.apply(self, saved: [u8], others: [List<u8>]) -> List<u8>? {
+  var contents = copy saved
+  match self {
+    :remove => return none
+    :cut(size) => contents.truncate(size % saved.size)
+    :change(at) => contents[at % saved.size] ^= 1
+    :add(byte) => contents.push(byte)
+    :replace(other) => contents = others[other % others.size]
+  }
+
+  contents
+}
+
+// Each shape by its file, as the user or the calculator gave it.
+fn true_shapes() -> Map<Text, List<u8>> {
+  var sources: List<(Text, Text)> = [("seed-0", "high"), ("seed-1", "low")]
+  for id, _ in saved_scan().wins { sources.push(("run-{id}", "scan/runs/{id}/shape")) }
+  Map.of(sources, ((name, source)) => {
+    ("scan/shapes/{name}", read_file_bytes(source) else panic("nothing removes it"))
+  })
+}
+
+// Each of the four points is tried from both of its neighbors, after the two seeds.
+type RunsDone = Int where 0 <= it <= 10
+
+test "whatever happens to a shape's file, only what was saved is printed or started from" (
+  runs_done: RunsDone,
+  victim: u8,
+  damage: Damage,
+) with scenarios {
+  with_scan("--seed high 0 0 --seed low 180 180 --step 180", () => {
+    command = "work scan --calculator trail"
+    stopped = start_command(command)
+    wait(10s * runs_done + 5s)
+    if stopped.exit_code() is none { stopped.signal(:term) }
+    _ = stopped.wait_for_exit(1m)
+
+    var shapes = true_shapes()
+    file = copy shapes.keys()[victim % shapes.size]
+    saved = shapes.swap_remove(file) else panic("it's one of the keys")
+    reports = ["status scan", "grid scan", "ancestry scan"]
+    before = reports.map(report => run_command(report))
+    match damage.apply(saved, shapes.values()) {
+      some(contents) => write_file(file, contents)
+      none => remove_file(file)
+    }
+
+    expect reports.map(report => run_command(report)) == before
+    for point, win in saved_scan().best {
+      shown = run_command("shape scan --at {point.first} {point.second}")
+      if shapes.get("scan/shapes/run-{win.run}") is some(shape) {
+        expect shown.exit_code == 0 and shown.stdout.bytes == shape
+      } else {
+        expect is_refusal(shown, file)
+      }
+    }
+
+    ended = run_command(command)
+    expect if saved_scan().is_finished() { ended.exit_code == 0 } else { is_refusal(ended, file) }
+    expect saved_scan().running.is_empty()
+    write_file(file, saved)
+    expect run_command(command).stdout.starts_with("finished: 4 of 4 points")
+
+    // Every attempt was made, and each run that answered had its own source's shape.
+    (state, all_shapes) = (saved_scan(), true_shapes())
+    answered = started_runs().filter(run => read_file("scan/runs/{run.run}/energy") is not none)
+    expect answered.size == 10
+    for run in answered {
+      start: ShapeId = match run.attempt.source {
+        :seed(index) => :seed(index)
+        :neighbor(point) => :run(state.best[point].run)
+      }
+
+      expect read_file_bytes("scan/runs/{run.run}/start")
+        == all_shapes["scan/shapes/{start.label()}"]
+    }
   })
 }
 
