@@ -4,12 +4,14 @@
 //     shapes/     the seeds, and each shape that was ever a point's best
 //     claims/N    a file that's locked for as long as run N is alive
 //     runs/N/     where run N's calculator works
+import codec
 import error
 import file_trees
 import io
+import sha256
 import system
 import ./journal { Replay }
-import ./scan { Plan, RunId, ShapeId }
+import ./scan { Checksum, Plan, RunId, Scan, ShapeId }
 
 pub data ScanFolder { top: Path }
 
@@ -51,7 +53,23 @@ pub fn ScanFolder.read(self) -> Replay {
   Replay(contents)
 }
 
-pub fn ScanFolder.read_shape(self, shape: ShapeId) -> List<u8> { io.read(@shape_file(shape)) }
+pub fn checksum_of(contents: [u8]) -> Checksum { codec.hex(sha256.sha256(contents)) }
+
+// Fails unless the file holds what was saved. In an older scan, all that's known of that is that it
+// wasn't empty.
+pub fn ScanFolder.read_shape(self, state: Scan, shape: ShapeId) -> List<u8> {
+  claim if succeeds { not result.is_empty() }
+  claim if succeeds and state.saved_checksum(shape) is some(saved) { checksum_of(result) == saved }
+
+  file = @shape_file(shape)
+  contents = io.read(file)
+  has_changed = state.saved_checksum(shape) is some(saved) and checksum_of(contents) != saved
+  if contents.is_empty() or has_changed {
+    fail error.other("{file.display()} is damaged, and isn't the shape that was saved")
+  }
+
+  contents
+}
 
 pub fn ScanFolder.save_shape(self, id: RunId, contents: [u8]) {
   io.save(@shape_file(:run(id)), contents)

@@ -10,7 +10,7 @@ part proofs/journal
 import codec
 import crc
 import json { Json }
-import ./scan { Attempt, Outcome, Plan, RunId, Scan }
+import ./scan { Attempt, Checksum, Outcome, Plan, RunId, Scan }
 
 // A checksum and a line number, each with its space.
 const max_header_size = 8 + 1 + 19 + 1
@@ -25,7 +25,7 @@ pub type Event = started(Started) | ended(Ended)
 
 // The run's number follows from its place in the journal, and is written for people who read it.
 pub data Started { run: RunId, attempt: Attempt, worker: Text }
-pub data Ended { run: RunId, outcome: Outcome }
+pub data Ended { run: RunId, outcome: Outcome, shape_checksum: Checksum? = none }
 
 pub Event is Json { is_saved = true }
 
@@ -160,13 +160,16 @@ fn apply(edit state: Scan, event: Event) {
     event is :started(started) and started.attempt == attempt and started.worker == worker
   }
 
-  claim before Scan.end_run(_, run, outcome) { event == :ended(Ended { run, outcome }) }
+  claim before Scan.end_run(_, run, outcome, shape_checksum) {
+    event == :ended(Ended { run, outcome, shape_checksum })
+  }
+
   claim Scan.start_run.calls.size + Scan.end_run.calls.size == 1
   claim succeeds == (Scan.start_run returned _ or Scan.end_run returned _)
 
   match event {
     :started(started) => state.start_run(started.attempt, started.worker)
-    :ended(ended) => state.end_run(ended.run, ended.outcome)
+    :ended(ended) => state.end_run(ended.run, ended.outcome, ended.shape_checksum)
   }
 }
 

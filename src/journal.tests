@@ -1,3 +1,4 @@
+import ./folder
 import ./grid { Grid, Point }
 import ./scan { Seed, Source }
 
@@ -29,9 +30,10 @@ test "the longest event fits in a line" {
   (far, largest) = (Point(-179, -179), Int.max_value())
   attempt = Attempt { point: far, source: each(Source.neighbor(far), Source.seed(largest)) }
   worker = "w".repeat(max_name_size - 2)
+  shape_checksum = folder.checksum_of("shape")
   event = each(
     Event.started(Started { run: largest, attempt, worker }),
-    Event.ended(Ended { run: largest, outcome: :solved(-3999999999.000000001) }),
+    Event.ended(Ended { run: largest, outcome: :solved(-3999999999.000000001), shape_checksum }),
   )
 
   expect could_be_one_line(frame(largest, json.encode(event)).trim_suffix("\n"))

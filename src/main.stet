@@ -63,6 +63,12 @@ Init is cli.Cli {
 }
 
 fn init(scan_folder: ScanFolder, options: Init) {
+  claim before ScanFolder.create(_, plan, saved) {
+    every index, seed in plan.seeds {
+      saved.get(index) is some(shape) and seed.checksum == folder.checksum_of(shape)
+    }
+  }
+
   layout = Grid { first_step: options.step, second_step: options.second_step else options.step }
   var seeds = List<Seed>(), shapes = List<List<u8>>()
   for (file, first, second) in options.seeds {
@@ -73,7 +79,7 @@ fn init(scan_folder: ScanFolder, options: Init) {
 
     shape = io.read(file.path())
     if shape.is_empty() { fail error.other("{file}: the shape is empty") }
-    seeds.push(Seed { point, name: file.text() })
+    seeds.push(Seed { point, name: file.text(), checksum: folder.checksum_of(shape) })
     shapes.push(shape)
   }
 
@@ -129,8 +135,8 @@ fn show_ancestry(scan_folder: ScanFolder, options: Ancestry) {
 }
 
 fn show_shape(scan_folder: ScanFolder, options: Shape) {
-  win = best_at(read_results(scan_folder), options.at)
-  shape = scan_folder.read_shape(:run(win.run))
+  state = read_results(scan_folder)
+  shape = scan_folder.read_shape(state, :run(best_at(state, options.at).run))
   io.with_stdout(add => add(shape))
 }
 

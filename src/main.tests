@@ -634,6 +634,7 @@ test "an older scan waits for a shape that's empty or missing, and then finishes
     expect run_command(work_command).stdout
       == "finished: 4 of 4 points have an energy, after 9 runs\n"
     expect run_command("shape scan --at 180 180") == CommandResult { stdout: "-1" }
+    expect not journal_text().contains("checksum")  // An older worker couldn't read that.
   })
 }
 

@@ -5,11 +5,17 @@ import ./energy { Energy, Tolerance }
 import ./grid { Grid, Point }
 
 // A shape that the user supplied, and the point to try it at. `name` is only for reports.
-pub data Seed { point: Point, name: Text }
+pub data Seed { point: Point, name: Text, checksum: Checksum? = none }
+
+// The SHA-256 of a shape's file, in hex. Older scans have none.
+pub type Checksum = Text
 
 pub data Plan { grid: Grid, tolerance: Tolerance, seeds: List<Seed> }
 
 pub Plan is Json { is_saved = true }
+
+// An older scan is never given any, since the older workers that may share it can't read them.
+pub fn Plan.has_checksums(self) -> Bool { @seeds.any(seed => seed.checksum is not none) }
 
 // A calculation that's worth making. It names a neighbor and not a shape, so that one that has had
 // to wait starts from the neighbor's latest best. A seed is named by its position in the plan.
@@ -34,7 +40,7 @@ pub type Outcome =
   | unanswered  // The calculator or its worker broke down.
 
 // A result that was its point's lowest when it arrived.
-pub data Win { run: RunId, point: Point, energy: Energy, parent: ShapeId }
+pub data Win { run: RunId, point: Point, energy: Energy, parent: ShapeId, checksum: Checksum? }
 
 pub type Refusal = off_grid | not_owed | not_running
 
@@ -203,15 +209,27 @@ pub fn Scan.start_run(edit self, attempt: Attempt, worker: Str) {
   claim identical(@breakdowns, old @breakdowns)
 
   if not @owed.has(attempt) { fail Refusal.not_owed }
-  start: ShapeId = match attempt.source {
-    :seed(index) => :seed(index)
-    :neighbor(point) => :run(@best[point].run)
-  }
-
+  start = @start_of(attempt)
   id = @next_run_id()
   @owed.swap_remove(attempt)
   @run_count = id
   @running[id] = Run { id, attempt, start, worker }
+}
+
+// The shape that an owed attempt would start from now.
+pub fn Scan.start_of(self, attempt: Attempt) -> ShapeId {
+  match attempt.source {
+    :seed(index) => :seed(index)
+    :neighbor(point) => :run(@best[point].run)
+  }
+}
+
+// `shape` is a seed or a win.
+pub fn Scan.saved_checksum(self, shape: ShapeId) -> Checksum? {
+  match shape {
+    :seed(index) => @plan.seeds[index].checksum
+    :run(id) => @wins[id].checksum
+  }
 }
 
 spec fn Scan.starts_from_best(self, run: Run) -> Bool {
@@ -227,7 +245,8 @@ pub fn Scan.is_new_best(self, point: Point, found: Energy) -> Bool {
   found < win.energy
 }
 
-pub fn Scan.end_run(edit self, id: RunId, outcome: Outcome) {
+// `checksum` is that of the run's shape, and is only needed if its result is a new best.
+pub fn Scan.end_run(edit self, id: RunId, outcome: Outcome, checksum: Checksum? = none) {
   claim succeeds == (old @running).has(id)
   claim if fails { identical(self, old self) }
   claim not @running.has(id) and @run_count == old @run_count
@@ -246,7 +265,7 @@ pub fn Scan.end_run(edit self, id: RunId, outcome: Outcome) {
   // A result replaces its own point's best if it's lower, and nothing else does.
   claim if (old @running).get(id) is some(run) {
     every point: Point {
-      @best.get(point) == (old self).best_after(run, outcome, point)
+      @best.get(point) == (old self).best_after(run, outcome, checksum, point)
     }
   }
 
@@ -276,7 +295,7 @@ pub fn Scan.end_run(edit self, id: RunId, outcome: Outcome) {
   match outcome {
     :solved(found) => if @is_new_best(attempt.point, found) {
       if @reopens(attempt.point, found) { owe_neighbors(edit @owed, @plan.grid, attempt.point) }
-      win = Win { run: id, point: attempt.point, energy: found, parent }
+      win = Win { run: id, point: attempt.point, energy: found, parent, checksum }
       @best[win.point] = win
       @wins[id] = win
     }
@@ -326,11 +345,17 @@ spec fn Scan.calls_for(self, run: Run, outcome: Outcome, attempt: Attempt) -> Bo
   }
 }
 
-spec fn Scan.best_after(self, run: Run, outcome: Outcome, point: Point) -> Win? {
+spec fn Scan.best_after(
+  self,
+  run: Run,
+  outcome: Outcome,
+  checksum: Checksum?,
+  point: Point,
+) -> Win? {
   was = @best.get(point)
   :solved(found) = outcome else return was
   if point != run.attempt.point or (was is some(win) and win.energy <= found) { return was }
-  Win { run: run.id, point, energy: found, parent: run.start }
+  Win { run: run.id, point, energy: found, parent: run.start, checksum }
 }
 
 // The point's winning shape, then its parent, and so on back to one that came from a seed. It's

@@ -46,6 +46,12 @@ pub fn Replica.record(edit self, edit turn: Turn, event: Event) {
 
   claim after io.Appender.sync failed _ { io.Appender.cut_to called }
 
+  // A run starts from the shape that its worker was told to expect.
+  claim if succeeds and event is :started(started) {
+    @replay.scan.running.get(old @replay.scan.run_count + 1) is some(run)
+      and run.start == (old @replay.scan).start_of(started.attempt)
+  }
+
   turn.log.add(@replay.add(event))
   turn.log.sync() catch e {
     // The line would still read back, and others would build on it. The failed sync has tried to

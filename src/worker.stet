@@ -8,7 +8,7 @@ import ./calculator { Answer, Calculator }
 import ./folder { ScanFolder }
 import ./journal { Ended, Started }
 import ./reports
-import ./scan { Outcome, Run, RunId }
+import ./scan { Checksum, Outcome, Run, RunId }
 import ./turns { Replica }
 
 // An idle worker polls, since inotify reports neither a released lock nor another machine's writes.
@@ -22,13 +22,19 @@ type Worker {
   own_breakdowns: Set<RunId> = Set(),
 }
 
-// If it's excused, a breakdown in this run doesn't count toward giving up.
-type Claim { run: Run, lock: io.File, is_excused: Bool }
+// `start` is the contents of the run's starting shape. If it's excused, a breakdown in this run
+// doesn't count toward giving up.
+type Claim { run: Run, start: List<u8>, lock: io.File, is_excused: Bool }
 type Next = calculate(Claim) | wait | finished
 
 // Returns the scan's summary once it's finished.
 pub fn work(scan_folder: ScanFolder, tool: Calculator, max_breakdowns: Int) -> Text {
   claim if succeeds { last scan.Scan.is_finished returned true }
+  claim before Worker.calculate(_, held, _) {
+    any Worker.find_work(_) returned next {
+      next is :calculate(found) and found.run == held.run and found.start == held.start
+    }
+  }
 
   var worker = Worker { scan_folder, name: own_name(), replica: Replica(scan_folder) }
   var pause = shortest_pause, breakdowns_in_a_row = 0
@@ -74,6 +80,13 @@ fn Worker.find_work(edit self) -> Next {
     @replica.replay.scan.owed.is_empty() and @replica.replay.scan.running.is_empty()
   }
 
+  // A run comes with the shape that was read, and so checked, for it.
+  claim if succeeds and result is :calculate(held) {
+    last ScanFolder.read_shape(_, _, id) returned saved
+      and id == held.run.start
+      and saved == held.start
+  }
+
   // A run is locked before it's announced, and is only taken over once its lock was found free.
   claim before Replica.record(replica, _, event) {
     match event {
@@ -94,11 +107,14 @@ fn Worker.find_work(edit self) -> Next {
   next: Next = if @replica.replay.scan.next_attempt(@own_breakdowns) is some(attempt) {
     is_excused = @replica.replay.scan.excuses_breakdown(attempt)
 
+    // If the shape is damaged, no run is announced, and the attempt stays owed as it was.
+    start = @scan_folder.read_shape(@replica.replay.scan, @replica.replay.scan.start_of(attempt))
+
     // The lock comes first, so that the run never looks abandoned.
     id = @replica.replay.scan.next_run_id()
     lock = @scan_folder.lock_claim(id)
     @replica.record(edit turn, :started(Started { run: id, attempt, worker: @name }))
-    :calculate(Claim { run: @replica.replay.scan.running[id], lock, is_excused })
+    :calculate(Claim { run: @replica.replay.scan.running[id], start, lock, is_excused })
   } else if @replica.replay.scan.is_finished() {
     :finished
   } else {
@@ -118,10 +134,7 @@ fn Worker.find_work(edit self) -> Next {
 fn Worker.calculate(edit self, held: Claim, tool: Calculator) -> Answer {
   // The calculator is given the run's own point and shape, and what's reported is its answer.
   claim before Calculator.run(_, _, shape, point, _) {
-    point == held.run.attempt.point
-      and last ScanFolder.read_shape(_, id) returned saved
-      and id == held.run.start
-      and saved == shape
+    point == held.run.attempt.point and shape == held.start
   }
 
   claim before Worker.report(_, reported_run, reported) {
@@ -131,9 +144,8 @@ fn Worker.calculate(edit self, held: Claim, tool: Calculator) -> Answer {
   claim if succeeds { Worker.report returned _ }
 
   run = held.run
-  start = @scan_folder.read_shape(run.start)
   run_folder = @scan_folder.run_folder(run.id)
-  answer = tool.run(run_folder, start, run.attempt.point, held.lock)
+  answer = tool.run(run_folder, held.start, run.attempt.point, held.lock)
 
   // An answer may have taken hours, so it's reported even if a signal has just come.
   tasks.uncanceled(forever, () => @report(run, answer))
@@ -160,6 +172,15 @@ fn Worker.report(edit self, run: Run, answer: Answer) {
     }
   }
 
+  // A winning shape is recorded with its own checksum, unless the scan is an older one.
+  claim before Replica.record(replica, _, event) {
+    if answer is :solved(found, shape)
+        and replica.replay.scan.is_new_best(run.attempt.point, found)
+        and any seed in replica.replay.scan.plan.seeds { seed.checksum is not none } {
+      event is :ended(ended) and ended.shape_checksum == folder.checksum_of(shape)
+    }
+  }
+
   claim if succeeds { Replica.record returned _ }
 
   var turn = @replica.begin_turn()
@@ -167,11 +188,13 @@ fn Worker.report(edit self, run: Run, answer: Answer) {
     fail error.other("run {run.id} lost its claim, so its answer wasn't recorded")
   }
 
+  var shape_checksum: Checksum? = none
   outcome: Outcome = match answer {
     :solved(found, shape) => {
       // The shape comes first, so that the journal never names one that a crash has lost.
       if @replica.replay.scan.is_new_best(run.attempt.point, found) {
         @scan_folder.save_shape(run.id, shape)
+        if @replica.replay.scan.plan.has_checksums() { shape_checksum = folder.checksum_of(shape) }
       }
 
       :solved(found)
@@ -180,7 +203,7 @@ fn Worker.report(edit self, run: Run, answer: Answer) {
     :broke_down(_) => :unanswered
   }
 
-  @replica.record(edit turn, :ended(Ended { run: run.id, outcome }))
+  @replica.record(edit turn, :ended(Ended { run: run.id, outcome, shape_checksum }))
   @replica.end_turn(turn)
   @scan_folder.remove_claim(run.id)
 }

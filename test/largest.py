@@ -3,6 +3,7 @@
 
 Running that many calculators would take too long, so this writes all but the last few of their
 journal lines itself."""
+import hashlib
 import os
 import subprocess
 import zlib
@@ -10,6 +11,7 @@ from collections import deque
 from pathlib import Path
 
 LEFT_TO_DO = 200
+CHECKSUM = hashlib.sha256(b"-1").hexdigest()
 
 
 def output(*arguments):
@@ -32,7 +34,8 @@ def events():
         point, source = owed.popleft()
         attempt = '{"point":%s,"source":%s}' % (point_json(point), source)
         yield '{"started":{"run":%d,"attempt":%s,"worker":"w"}}' % (run, attempt)
-        yield '{"ended":{"run":%d,"outcome":{"solved":-1}}}' % run
+        checksum = "" if point in solved else ',"shape_checksum":"%s"' % CHECKSUM
+        yield '{"ended":{"run":%d,"outcome":{"solved":-1}%s}}' % (run, checksum)
         if point in solved:
             continue
         solved.add(point)
