@@ -16,6 +16,13 @@ pub type Answer = solved(Energy, shape: List<u8>) | no_result | broke_down(reaso
 // The calculator gets a copy of the locked file `held`. If this worker is killed, so is all that
 // the calculator started, and the lock lasts until they're gone.
 pub fn Calculator.run(self, folder: Path, start: [u8], point: Point, held: io.File) -> Answer {
+  // There's only an answer if the calculator ran to its end in time, and exited with 0.
+  claim if succeeds and result is not :broke_down(_) {
+    any exec.run(timeout: limit) returned ended {
+      limit == @time_limit and ended.status == :exited(0)
+    }
+  }
+
   // A journal that was restored from a backup gives out numbers again, so there may be old answers.
   io.remove_tree(folder, durable: false)
   io.make_folders(folder, durable: false)

@@ -69,11 +69,23 @@ fn trail() -> u8 {
   0
 }
 
+// A calculator that writes a whole answer, and then doesn't exit.
+fn lingering() -> u8 {
+  run_folder: Path = "{Env.args()[0]}"
+  for name in ["energy", "shape"] {
+    io.save("{run_folder}/{name}", "-99", durable: false) catch _ { return 1 }
+  }
+
+  _ = tasks.sleep(30s)
+  0
+}
+
 fn fake_calculator(name: Str) -> u8 {
   match name.cut('-') {
     ("flaky", some(letters)) => flaky(letters)
     ("picky", some(points)) => picky(points)
     ("trail", none) => trail()
+    ("lingering", none) => lingering()
     ("slow", none) => {
       _ = tasks.sleep(24h)
       1
@@ -242,6 +254,16 @@ test "a broken calculator stops its worker, and uses up no attempt" with scenari
     ]
     expect run_command(work_command).stdout
       == "finished: 4 of 4 points have an energy, after 12 runs\n"
+  })
+}
+
+test "a run that times out has no answer, whatever it has written" with scenarios {
+  with_scan("--seed low 0 0 --step 180", () => {
+    ended = run_command("work scan --calculator lingering --timeout 1s --max-breakdowns 1")
+    expect ended.exit_code == 1 and ended.stderr.contains("timed out")
+    expect read_file("scan/runs/1/energy") == "-99" and read_file("scan/runs/1/shape") == "-99"
+    expect run_command("status scan").stdout
+      .starts_with("in progress: 0 of 4 points have an energy, with 0 running and 1 owed\n")
   })
 }
 
