@@ -23,6 +23,9 @@ pub fn Calculator.run(self, folder: Path, start: [u8], point: Point, held: io.Fi
     }
   }
 
+  // The calculator only starts once whatever was in its folder is gone.
+  claim before exec.run { io.remove_tree(path: folder) returned _ }
+
   // A journal that was restored from a backup gives out numbers again, so there may be old answers.
   io.remove_tree(folder, durable: false)
   io.make_folders(folder, durable: false)

@@ -267,6 +267,20 @@ test "a run that times out has no answer, whatever it has written" with scenario
   })
 }
 
+test "an answer that was in a run's folder beforehand isn't used" with scenarios {
+  with_scan("--seed low 0 0 --step 180", () => {
+    write_file("scan/runs/1/energy", each("-99\n", "none\n"))
+    write_file("scan/runs/1/shape", "old\n")
+    Exec.register("true", Script {})
+    ended = run_command("work scan --calculator true --max-breakdowns 1")
+    expect ended.exit_code == 1 and ended.stdout == ""
+    expect run_command("status scan").stdout.lines() == [
+      "in progress: 0 of 4 points have an energy, with 0 running and 1 owed",
+      "owed after 1 breakdown: (0, 0) from low",
+    ]
+  })
+}
+
 table Flakiness     | letters: Str | options: Str         | exit_code: Int | runs: Int {
   reset_by_results  | "xxaxxaxx"   | ""                   | 0              | 15
   reset_by_none     | "axxnxx"     | ""                   | 0              | 13
