@@ -94,13 +94,20 @@ fn fake_calculator(name: Str) -> u8 {
   }
 }
 
+// Another process, which locks a file for eleven seconds.
+fn hold_lock() -> u8 {
+  _lock = io.lock("{Env.args()[0]}") catch _ { return 1 }
+  _ = tasks.sleep(11s)
+  0
+}
+
 fn with_tool(scene: fn()) {
   files: [(Str, [u8])] = [("high", "-1"), ("low", "-2"), ("hopeless", "none"), ("empty", "")]
   scenarios.run(
     main,
     autostart: false,
     files: files,
-    other_programs: name => fake_calculator(name),
+    other_programs: name => if name == "lock" { hold_lock() } else { fake_calculator(name) },
     scene,
   )
 }
@@ -431,6 +438,21 @@ test "a slow run keeps its claim, and a dead worker's is taken over" with scenar
     expect idle.wait_for_exit(10m) == 0
     expect idle.stdout() == "finished: 4 of 4 points have an energy, after 10 runs\n"
     expect slow.exit_code() is some(code) and code != 0 and slow.stdout() == ""
+  })
+}
+
+test "an answer is recorded if its worker is stopped as it waits for its turn" with scenarios {
+  with_scan("--seed high 0 0 --step 180", () => {
+    stopped = start_command(work_command)
+    wait(1s)
+    _ = start_command("scan/journal", program: "lock")
+    wait(10s)
+    stopped.signal(each(:term, :int, :hup))
+    wait(500ms)
+    expect stopped.exit_code() is none and saved_scan().best.is_empty()
+    expect stopped.wait_for_exit(1m) is some(code) and code != 0
+    expect run_command("status scan").stdout
+      == "in progress: 1 of 4 points have an energy, with 0 running and 2 owed\n"
   })
 }
 
