@@ -2,6 +2,7 @@
 import exec { Script }
 import io
 import json
+import sim
 import system { Disk }
 import tasks
 import unix
@@ -453,6 +454,30 @@ test "an answer is recorded if its worker is stopped as it waits for its turn" w
     expect stopped.wait_for_exit(1m) is some(code) and code != 0
     expect run_command("status scan").stdout
       == "in progress: 1 of 4 points have an energy, with 0 running and 2 owed\n"
+  })
+}
+
+test "an answer is recorded however soon after it its worker is stopped" with scenarios {
+  with_scan("--seed high 0 0 --step 180", () => {
+    // This calculator uses no files itself, so each operation that's counted comes after its exit.
+    Exec.register("quiet", Script { steps: [:sleep(10s)] })
+    stopped = start_command("work scan --calculator quiet")
+    wait(1s)
+    for name in ["energy", "shape"] { write_file("scan/runs/1/{name}", "-1") }
+    operation = each(1..=40)
+    (_, was_recorded) = sim.pause_at_file_operation(
+      operation,
+      1m,
+      () => wait(15s),
+      _ => {
+        stopped.signal(:term)
+        not saved_scan().best.is_empty()
+      },
+    )
+
+    if operation == 40 { expect was_recorded == true }  // So no earlier operation was left out.
+    expect stopped.wait_for_exit(1m) is some(code) and code != 0
+    expect run_command("grid scan").stdout == "angle,0,180\n0,-1.000000000,\n180,,\n"
   })
 }
 
