@@ -34,6 +34,8 @@
 - `grid`, `shape` and `ancestry` work during a scan, and say on standard error that it isn't finished.
 - `status` shows a dead worker's run as running until another worker notices it. A suspended worker keeps its claim, and one that's suspended while it writes to the journal holds up the rest.
 - A calculator that's stopped gets SIGTERM, and SIGKILL five seconds later. One that leaves a process running for five seconds after it exits has broken down.
+- A run that times out or is stopped has no answer, whatever it has written, and a run's folder is emptied before it starts.
+- A worker that gets SIGTERM, SIGINT or SIGHUP after it has seen its calculator finish still records the answer. It has 15 seconds for that, which a second SIGINT cuts short.
 - A bad last line in the journal is taken for a crash's, and its work is done again. Any other damage stops every command, and names its line. That includes a bad line with even one byte after it, and an end that's plainly several lines run together or is over 256 bytes, with or without a line break. To go on, stop the workers, and delete that line and all after it.
 - A worker checks a shape just before it would start from it. If that's refused, no run is recorded, so the attempt stays owed with no breakdown, and each worker stops when it comes to that attempt. A shape that nothing needs isn't checked.
 - An older scan keeps its format, so older builds can go on sharing it. They can't read a new scan, and say that line 1 of its journal is damaged.

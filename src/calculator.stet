@@ -3,6 +3,7 @@
 import cli
 import exec
 import io
+import tasks
 import ./energy { Energy }
 import ./grid { Point }
 
@@ -58,7 +59,10 @@ pub fn Calculator.run(self, folder: Path, start: [u8], point: Point, held: io.Fi
   }
 
   match ended.status {
-    :exited(0) => read_answer(folder) catch e { :broke_down("{e}") }
+    // An answer may have taken hours, so it's read even if a signal has just come.
+    :exited(0) => tasks.uncanceled(forever, () => read_answer(folder)) catch e {
+      :broke_down("{e}")
+    }
     :killed(signal) => :broke_down("the calculator was killed by signal {signal}")
     else => :broke_down("the calculator exited with {ended.code()}")
   }
