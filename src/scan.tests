@@ -60,6 +60,15 @@ test "any lower result is recorded, but only one beyond the tolerance reopens" {
   expect scan.reopened().size == second.reopened
 }
 
+test "small improvements don't add up" {
+  var scan = scan_with_seeds([corner, corner, corner])
+  scan.solve_seed(0, -1)
+  scan.dismiss_reopened()
+  scan.solve_seed(1, -1.9)
+  scan.solve_seed(2, -2.8)
+  expect scan.best[corner].energy == -2.8 and scan.is_finished()
+}
+
 test "a point ends with its lowest result, in any order" (energies: List<Energy>) {
   var scan = scan_with_seeds(energies.map(_ => corner))
   for index, found in energies { scan.solve_seed(index, found) }
