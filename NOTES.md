@@ -4,7 +4,7 @@
 None.
 
 ## Rules that must always hold
-1. A point's recorded energy never rises, whatever order results arrive in. The one exception is a journal whose end is lost, as below.
+1. A point's recorded energy never rises, whatever order results arrive in.
 2. A point's first result, or an improvement beyond the tolerance, reopens its four neighbors, including those across the wraparound. No other result reopens anything.
 3. The scan is never declared finished while an attempt is running or owed, and once it's finished it stays finished.
 4. No attempt is lost: it's owed or running until a calculator answers it, even if its worker is killed or the power fails.
@@ -27,14 +27,14 @@ None.
 - Whether a breakdown counts toward giving up is settled as the attempt is taken. It doesn't if another run is in progress and the attempt has broken down since its last answer, for any worker.
 - A scan can finish with points that have no energy, if the calculator answered `none`. Their cells in the grid are empty.
 - `grid`, `shape` and `ancestry` work during a scan, and say on standard error that it isn't finished.
-- `status` shows a dead worker's run as running until another worker notices it. A suspended worker keeps its claim, and one that's suspended while it writes to the journal holds up the rest.
+- `status` shows a dead worker's run as running until another worker notices it. A suspended worker keeps its claim, and one that's suspended in its turn at the journal holds up the rest.
 - A calculator that's stopped gets SIGTERM, and SIGKILL five seconds later. One that leaves a process running for five seconds after it exits has broken down.
 - A run that has been ended doesn't count as running. So if the `stet-exec` process that watches a calculator is itself killed with SIGKILL, what the calculator started may outlive the scan. Its answer is never used.
 - A run that times out or is stopped has no answer, whatever it has written, and a run's folder is emptied before it starts.
 - A worker that gets SIGTERM, SIGINT or SIGHUP after it has seen its calculator finish still records the answer. It has 15 seconds for that, which a second SIGINT cuts short.
 - A bad last line in the journal is taken for a crash's, and its work is done again. Any other damage stops every command, and names its line. That includes a bad line with even one byte after it, and an end that's plainly several lines run together or is over 256 bytes, with or without a line break. To go on, stop the workers, and delete that line and all after it.
 - More than one bad line is damage even after a power cut, since it can't be told from losing results that were saved. So on a file system that shows old bytes after a crash, a scan may stop until the rubbish is deleted.
-- A journal whose end is lost passes for a crash's. That's one that's cut short, or is damaged within its last 256 bytes. An energy can then rise, or a finished scan reopen, until that work is done again.
+- A journal whose end is lost passes for a crash's. That's one that's cut short, or is damaged within its last 256 bytes. As the one exception to rules 1 and 3, an energy can then rise, or a finished scan reopen, until that work is done again.
 - A worker checks a shape just before it would start from it. If that's refused, no run is recorded, so the attempt stays owed with no breakdown, and each worker stops when it comes to that attempt. A shape that nothing needs isn't checked.
 - An older scan keeps its format, so older builds can go on sharing it. They can't read a new scan, and say that line 1 of its journal is damaged.
 - A calculator inside the scan's folder is refused, and so is a link that leads out of that folder, as to scratch space.
