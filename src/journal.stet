@@ -266,8 +266,8 @@ spec fn loses_nothing(was: Scan, now: Scan) -> Bool {
   (every point, win in was.best {
     now.best.get(point) is some(best) and best.energy <= win.energy
   })
-    and (if was.owed.is_empty() and was.running.is_empty() {
-      now.owed.is_empty() and now.running.is_empty()
+    and (if was.pending.is_empty() and was.running.is_empty() {
+      now.pending.is_empty() and now.running.is_empty()
     })
 }
 

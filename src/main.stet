@@ -105,7 +105,7 @@ fn show_status(scan_folder: ScanFolder) -> u8 {
   // It exits with 0 exactly when the scan that it read has nothing running or owed.
   claim if succeeds {
     last ScanFolder.read returned seen
-      and (result == 0) == (seen.scan.owed.is_empty() and seen.scan.running.is_empty())
+      and (result == 0) == (seen.scan.pending.is_empty() and seen.scan.running.is_empty())
   }
 
   replay = scan_folder.read()

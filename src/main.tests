@@ -403,7 +403,7 @@ test "retries cost no worker while there's work to come, and do end" (lab: Lab) 
     for _ in 0..60 {
       wait(1s)
       state = saved_scan()
-      waiting = state.owed.keys() + state.running.values().map(run => run.attempt)
+      waiting = state.pending.keys() + state.running.values().map(run => run.attempt)
       if waiting.all(attempt => hopeless.has(attempt.point)) { break }
 
       // A worker has only left if it was the first to try enough attempts that broke down.
@@ -420,7 +420,7 @@ test "retries cost no worker while there's work to come, and do end" (lab: Lab) 
     state = saved_scan()
     expect state.running.is_empty()
     for attempt, _ in first_tries() {
-      expect state.owed.has(attempt) == hopeless.has(attempt.point)
+      expect state.pending.has(attempt) == hopeless.has(attempt.point)
     }
   })
 }

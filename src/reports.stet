@@ -14,7 +14,7 @@ pub fn summary(state: Scan) -> Text {
   if state.is_finished() {
     "finished: {solved}, after {state.run_count.with_noun("run", "runs")}"
   } else {
-    "in progress: {solved}, with {state.running.size} running and {state.owed.size} owed"
+    "in progress: {solved}, with {state.running.size} running and {state.pending.size} owed"
   }
 }
 
@@ -27,7 +27,7 @@ pub fn status(state: Scan) -> List<Text> {
   }
 
   for attempt, runs in state.breakdowns {
-    if not state.owed.has(attempt) { continue }
+    if not state.pending.has(attempt) { continue }
     breakdowns = runs.size.with_noun("breakdown", "breakdowns")
     lines.push("owed after {breakdowns}: {describe(state.plan, attempt)}")
   }

@@ -49,7 +49,7 @@ pub type Scan {
   pub readonly best: Map<Point, Win> = Map(),
   // Beaten ones are kept too, since they may be the ancestors of others.
   pub readonly wins: Map<RunId, Win> = Map(),
-  pub readonly owed: Set<Attempt>,
+  pub readonly pending: Set<Attempt>,
   pub readonly running: Map<RunId, Run> = Map(),
   pub readonly run_count: Int = 0,
   // The runs of each attempt that have gone unanswered since it last had an answer.
@@ -59,18 +59,18 @@ pub type Scan {
   claim every id, win in @wins { win.run == id and id <= @run_count and not @running.has(id) }
   claim every point, win in @best { win.point == point and @wins.get(win.run) == win }
   // Each attempt, and so each result, is at a point of the grid.
-  claim every attempt in @owed { @plan.grid.has(attempt.point) }
+  claim every attempt in @pending { @plan.grid.has(attempt.point) }
   claim every _, run in @running { @plan.grid.has(run.attempt.point) }
   claim every _, win in @wins { @plan.grid.has(win.point) }
   // Each attempt has a shape to start from.
-  claim every attempt in @owed { has_source(@plan, @best, attempt) }
+  claim every attempt in @pending { has_source(@plan, @best, attempt) }
   claim every _, run in @running { has_source(@plan, @best, run.attempt) }
   // Each shape comes from its point's seed, or from an earlier win at a neighbor.
   claim every id, run in @running { is_parent(@plan, @wins, run.start, run.attempt.point, id) }
   claim every id, win in @wins { is_parent(@plan, @wins, win.parent, win.point, id) }
   // A breakdown is only held against an attempt that's still waiting for an answer.
   claim every attempt, _ in @breakdowns {
-    @owed.has(attempt) or any _, run in @running { run.attempt == attempt }
+    @pending.has(attempt) or any _, run in @running { run.attempt == attempt }
   }
   // A point's recorded energy never rises, and is never forgotten.
   claim every method {
@@ -120,7 +120,7 @@ pub fn Scan.new(take plan: Plan) -> Scan {
 
   claim if succeeds {
     every attempt: Attempt {
-      result.owed.has(attempt)
+      result.pending.has(attempt)
         == (attempt.source is :seed(index) and result.plan.has_seed(index, attempt.point))
     }
   }
@@ -131,13 +131,13 @@ pub fn Scan.new(take plan: Plan) -> Scan {
     owed.add(Attempt { point: seed.point, source: :seed(index) })
   }
 
-  Scan { plan, owed }
+  Scan { plan, pending: owed }
 }
 
 pub fn Scan.is_finished(self) -> Bool {
-  claim result == (@owed.size + @running.size == 0)
+  claim result == (@pending.size + @running.size == 0)
 
-  @owed.is_empty() and @running.is_empty()
+  @pending.is_empty() and @running.is_empty()
 }
 
 pub fn Scan.next_run_id(self) -> RunId { @run_count + 1 }
@@ -147,15 +147,15 @@ pub fn Scan.next_run_id(self) -> RunId { @run_count + 1 }
 // `own_breakdowns` has the runs in which the asking worker's calculator broke down.
 pub fn Scan.next_attempt(self, own_breakdowns: Set<RunId>) -> Attempt? {
   claim if result is some(attempt) {
-    @owed.has(attempt) and (@running.is_empty() or not @broke_down_in(attempt, own_breakdowns))
+    @pending.has(attempt) and (@running.is_empty() or not @broke_down_in(attempt, own_breakdowns))
   } else {
-    every attempt in @owed { @broke_down_in(attempt, own_breakdowns) }
+    every attempt in @pending { @broke_down_in(attempt, own_breakdowns) }
   }
 
   // Workers never all wait for each other.
-  claim if result is none and @running.is_empty() { @owed.is_empty() }
+  claim if result is none and @running.is_empty() { @pending.is_empty() }
 
-  var choices = @owed.keys()
+  var choices = @pending.keys()
   choices.retain(attempt => not @is_left_to_others(attempt, own_breakdowns))
   choices.min_by(attempt => {
     breakdowns = @breakdowns.get(attempt)?.size else 0
@@ -187,10 +187,10 @@ pub fn Scan.excuses_breakdown(self, attempt: Attempt) -> Bool {
 // Gives an owed attempt to a worker.
 pub fn Scan.start_run(edit self, attempt: Attempt, worker: Str) {
   // The attempt goes from owed to running, so nobody else can start it, and no other is lost.
-  claim succeeds == (old @owed).has(attempt)
+  claim succeeds == (old @pending).has(attempt)
   claim if fails { identical(self, old self) }
   claim every other: Attempt {
-    @owed.has(other) == ((old @owed).has(other) and other != attempt)
+    @pending.has(other) == ((old @pending).has(other) and other != attempt)
   }
 
   // It adds just one run, under a number that has never been used.
@@ -208,10 +208,10 @@ pub fn Scan.start_run(edit self, attempt: Attempt, worker: Str) {
   claim identical(@best, old @best) and identical(@wins, old @wins)
   claim identical(@breakdowns, old @breakdowns)
 
-  if not @owed.has(attempt) { fail Refusal.not_owed }
+  if not @pending.has(attempt) { fail Refusal.not_owed }
   start = @start_of(attempt)
   id = @next_run_id()
-  @owed.swap_remove(attempt)
+  @pending.swap_remove(attempt)
   @run_count = id
   @running[id] = Run { id, attempt, start, worker }
 }
@@ -257,8 +257,8 @@ pub fn Scan.end_run(edit self, id: RunId, outcome: Outcome, checksum: Checksum? 
   // No owed attempt is lost, and only those that the outcome calls for are added.
   claim if (old @running).get(id) is some(run) {
     every attempt: Attempt {
-      @owed.has(attempt)
-        == ((old @owed).has(attempt) or (old self).calls_for(run, outcome, attempt))
+      @pending.has(attempt)
+        == ((old @pending).has(attempt) or (old self).calls_for(run, outcome, attempt))
     }
   }
 
@@ -294,14 +294,14 @@ pub fn Scan.end_run(edit self, id: RunId, outcome: Outcome, checksum: Checksum? 
   (attempt, parent) = (run.attempt, run.start)
   match outcome {
     :solved(found) => if @is_new_best(attempt.point, found) {
-      if @reopens(attempt.point, found) { owe_neighbors(edit @owed, @plan.grid, attempt.point) }
+      if @reopens(attempt.point, found) { owe_neighbors(edit @pending, @plan.grid, attempt.point) }
       win = Win { run: id, point: attempt.point, energy: found, parent, checksum }
       @best[win.point] = win
       @wins[id] = win
     }
     :no_result => {}
     :unanswered => {
-      @owed.add(attempt)
+      @pending.add(attempt)
       @breakdowns.get_or_insert(attempt, []).push(id)
     }
   }

@@ -21,7 +21,7 @@ fn Scan.solve_seed(edit self, index: Int, found: Energy) {
 }
 
 fn Scan.reopened(self) -> List<Attempt> {
-  @owed.keys().filter(attempt => attempt.source is :neighbor(_))
+  @pending.keys().filter(attempt => attempt.source is :neighbor(_))
 }
 
 fn Scan.dismiss_reopened(edit self) {
@@ -81,7 +81,7 @@ test "a waiting attempt starts from the latest best, and a running one is owed a
   (early, late) = (scan.reopened()[0], scan.reopened()[1])
   early_id = scan.begin(early)
   scan.solve_seed(1, 5)
-  expect scan.owed.size == 4 and scan.owed.has(early)
+  expect scan.pending.size == 4 and scan.pending.has(early)
   late_id = scan.begin(late)
   expect scan.running[early_id].start == :run(1) and scan.running[late_id].start == :run(3)
 }

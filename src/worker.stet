@@ -77,7 +77,7 @@ fn own_name() -> Text {
 
 fn Worker.find_work(edit self) -> Next {
   claim if succeeds and result is :finished {
-    @replica.replay.scan.owed.is_empty() and @replica.replay.scan.running.is_empty()
+    @replica.replay.scan.pending.is_empty() and @replica.replay.scan.running.is_empty()
   }
 
   // A run comes with the shape that was read, and so checked, for it.
