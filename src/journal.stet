@@ -230,7 +230,8 @@ fn strip_checksum(line: [u8]) -> [u8]? {
 
 // The rest of this file says what a journal's bytes mean, for the claims above.
 
-// Whatever is added to a journal, a later reader sees no energy rise and no finished scan reopen.
+// Whatever is added to a journal, a later reader sees no energy rise, and no finished scan reopen
+// without an amendment.
 pub proof fn growing_loses_nothing(earlier: [u8], later: [u8]) {
   require earlier.is_prefix_of(later)
   claim if scan_in(good_part(earlier)) is some(was) {
@@ -266,8 +267,9 @@ spec fn loses_nothing(was: Scan, now: Scan) -> Bool {
   (every point, win in was.best {
     now.best.get(point) is some(best) and best.energy <= win.energy
   })
-    and (if was.pending.is_empty() and was.running.is_empty() {
-      now.pending.is_empty() and now.running.is_empty()
+    and now.amendment_count >= was.amendment_count
+    and (if was.has_nothing_to_do() and now.amendment_count == was.amendment_count {
+      now.has_nothing_to_do()
     })
 }
 

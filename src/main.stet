@@ -104,8 +104,7 @@ fn print_lines(lines: [Text]) {
 fn show_status(scan_folder: ScanFolder) -> u8 {
   // It exits with 0 exactly when the scan that it read has nothing running or owed.
   claim if succeeds {
-    last ScanFolder.read returned seen
-      and (result == 0) == (seen.scan.pending.is_empty() and seen.scan.running.is_empty())
+    last ScanFolder.read returned seen and (result == 0) == seen.scan.has_nothing_to_do()
   }
 
   replay = scan_folder.read()

@@ -42,6 +42,16 @@ pub type Outcome =
 // A result that was its point's lowest when it arrived.
 pub data Win { run: RunId, point: Point, energy: Energy, parent: ShapeId, checksum: Checksum? }
 
+// A change to a scan that has begun. Its seeds are numbered after the others.
+pub data Amendment {
+  seeds: List<Seed> = [],
+  skip: List<Point> = [],
+  unskip: List<Point> = [],
+  window: WindowChange = :keep,
+}
+
+pub type WindowChange = keep | set(Tolerance) | remove
+
 pub type Refusal = off_grid | not_owed | not_running
 
 pub type Scan {
@@ -49,15 +59,24 @@ pub type Scan {
   pub readonly best: Map<Point, Win> = Map(),
   // Beaten ones are kept too, since they may be the ancestors of others.
   pub readonly wins: Map<RunId, Win> = Map(),
+  // The attempts that wait for a worker. Each is either owed or set aside, and which is worked out
+  // when it's asked, so a change of limits or energies has nothing to move and can't lose one.
   pub readonly pending: Set<Attempt>,
   pub readonly running: Map<RunId, Run> = Map(),
   pub readonly run_count: Int = 0,
   // The runs of each attempt that have gone unanswered since it last had an answer.
   pub readonly breakdowns: Map<Attempt, List<RunId>> = Map(),
+  pub readonly skipped: Set<Point> = Set(),
+  pub readonly window: Tolerance? = none,
+  // This lets a claim say that there has been no amendment.
+  pub readonly amendment_count: Int = 0,
+  lowest: Win? = none,
 }
   claim every id, run in @running { run.id == id and id <= @run_count }
   claim every id, win in @wins { win.run == id and id <= @run_count and not @running.has(id) }
   claim every point, win in @best { win.point == point and @wins.get(win.run) == win }
+  claim if @lowest is some(low) { @best.get(low.point) == low }
+  claim every _, win in @best { @lowest is some(low) and low.energy <= win.energy }
   // Each attempt, and so each result, is at a point of the grid.
   claim every attempt in @pending { @plan.grid.has(attempt.point) }
   claim every _, run in @running { @plan.grid.has(run.attempt.point) }
@@ -76,15 +95,46 @@ pub type Scan {
   claim every method {
     every point, was in old @best { @best.get(point) is some(now) and now.energy <= was.energy }
   }
-  // The plan never changes, and nor does a win that an ancestry may name.
-  claim every method { @plan == old @plan }
+  // The plan only gains seeds, and a win that an ancestry may name never changes.
+  claim every method {
+    @plan.grid == old @plan.grid
+      and @plan.tolerance == old @plan.tolerance
+      and (old @plan.seeds).is_prefix_of(@plan.seeds)
+  }
   claim every method {
     every id, win in old @wins { @wins.get(id) == win }
   }
-  // A finished scan stays finished, with the same results.
+  // Only an amendment changes the seeds or the limits. Until one, a finished scan stays finished,
+  // with the same results.
   claim every method {
-    if (old self).is_finished() { @is_finished() and @best == old @best }
+    if @amendment_count == old @amendment_count {
+      @plan == old @plan and @skipped == old @skipped and @window == old @window
+    } else {
+      @amendment_count > old @amendment_count
+    }
   }
+  claim every method {
+    if (old self).has_nothing_to_do() and @amendment_count == old @amendment_count {
+      @has_nothing_to_do() and @best == old @best
+    }
+  }
+
+// Whether the limits hold this attempt back, given the present energies.
+pub spec fn Scan.sets_aside(self, attempt: Attempt) -> Bool {
+  @skipped.has(attempt.point)
+    or (attempt.source is :neighbor(point)
+      and @window is some(window)
+      and @best.get(point) is some(start)
+      and any _, win in @best { start.energy.units > win.energy.units + window.units })
+}
+
+pub spec fn Scan.owes(self, attempt: Attempt) -> Bool {
+  @pending.has(attempt) and not @sets_aside(attempt)
+}
+
+pub spec fn Scan.has_nothing_to_do(self) -> Bool {
+  @running.is_empty() and every attempt in @pending { @sets_aside(attempt) }
+}
 
 spec fn Plan.has_seed(self, index: Int, point: Point) -> Bool {
   @seeds.get(index) is some(seed) and seed.point == point
@@ -118,6 +168,8 @@ pub fn Scan.new(take plan: Plan) -> Scan {
     result.best.is_empty() and result.wins.is_empty() and result.running.is_empty()
   }
 
+  claim if succeeds { result.skipped.is_empty() and result.window is none }
+
   claim if succeeds {
     every attempt: Attempt {
       result.pending.has(attempt)
@@ -126,18 +178,106 @@ pub fn Scan.new(take plan: Plan) -> Scan {
   }
 
   if not plan.seeds.all(seed => plan.grid.has(seed.point)) { fail Refusal.off_grid }
-  var owed = Set<Attempt>()
-  for index, seed in plan.seeds {
-    owed.add(Attempt { point: seed.point, source: :seed(index) })
-  }
-
-  Scan { plan, pending: owed }
+  var pending = Set<Attempt>()
+  owe_seeds(edit pending, plan.seeds, 0)
+  Scan { plan, pending }
 }
 
-pub fn Scan.is_finished(self) -> Bool {
-  claim result == (@pending.size + @running.size == 0)
+fn owe_seeds(edit pending: Set<Attempt>, seeds: [Seed], first: Size) {
+  claim every attempt: Attempt {
+    pending.has(attempt)
+      == ((old pending).has(attempt)
+        or (attempt.source is :seed(index)
+          and first <= index < seeds.size
+          and seeds[index].point == attempt.point))
+  }
 
-  @pending.is_empty() and @running.is_empty()
+  for index in first..seeds.size {
+    pending.add(Attempt { point: seeds[index].point, source: :seed(index) })
+  }
+}
+
+pub fn Scan.amend(edit self, amendment: Amendment) {
+  claim succeeds
+    == ((every seed in amendment.seeds { @plan.grid.has(seed.point) })
+      and (every point in amendment.skip + amendment.unskip { @plan.grid.has(point) }))
+  claim if fails { identical(self, old self) }
+
+  // All of it takes effect.
+  claim if succeeds { @plan.seeds == old @plan.seeds + amendment.seeds }
+  claim if succeeds {
+    every point: Point {
+      @skipped.has(point)
+        == (((old @skipped).has(point) or amendment.skip.has(point))
+          and not amendment.unskip.has(point))
+    }
+  }
+
+  claim if succeeds {
+    match amendment.window {
+      :keep => @window == old @window
+      :set(window) => @window == window
+      :remove => @window is none
+    }
+  }
+
+  // No attempt is lost, and the only new ones are those of the new seeds.
+  claim every attempt: Attempt {
+    @pending.has(attempt)
+      == ((old @pending).has(attempt)
+        or (attempt.source is :seed(index)
+          and index >= old @plan.seeds.size
+          and @plan.has_seed(index, attempt.point)))
+  }
+
+  // It leaves the results, the runs and the breakdowns alone.
+  claim identical(@best, old @best) and identical(@wins, old @wins)
+  claim identical(@running, old @running) and @run_count == old @run_count
+  claim identical(@breakdowns, old @breakdowns)
+
+  is_on_grid = amendment.seeds.all(seed => @plan.grid.has(seed.point))
+    and (amendment.skip + amendment.unskip).all(point => @plan.grid.has(point))
+  if not is_on_grid { fail Refusal.off_grid }
+
+  first_new = @plan.seeds.size
+  @plan.seeds.extend(amendment.seeds)
+  owe_seeds(edit @pending, @plan.seeds, first_new)
+  @skipped.extend(amendment.skip)
+  for point in amendment.unskip { @skipped.swap_remove(point) }
+  match amendment.window {
+    :keep => {}
+    :set(window) => @window = window
+    :remove => @window = none
+  }
+
+  @amendment_count += 1
+}
+
+fn Scan.is_set_aside(self, attempt: Attempt) -> Bool {
+  claim result == @sets_aside(attempt)
+
+  if @skipped.has(attempt.point) { return true }
+  @window is some(window)
+    and attempt.source is :neighbor(point)
+    and @best.get(point) is some(start)
+    and @lowest is some(low)
+    and start.energy - low.energy > window
+}
+
+pub fn Scan.is_owed(self, attempt: Attempt) -> Bool {
+  claim result == @owes(attempt)
+
+  @pending.has(attempt) and not @is_set_aside(attempt)
+}
+
+pub fn Scan.set_aside_count(self) -> Int { @pending.count(attempt => @is_set_aside(attempt)) }
+
+pub fn Scan.owed_count(self) -> Int { @pending.size - @set_aside_count() }
+
+pub fn Scan.is_finished(self) -> Bool {
+  claim result == @has_nothing_to_do()
+
+  @running.is_empty() and @pending.all(attempt => @is_set_aside(attempt))
 }
 
 pub fn Scan.next_run_id(self) -> RunId { @run_count + 1 }
@@ -147,16 +287,21 @@ pub fn Scan.next_run_id(self) -> RunId { @run_count + 1 }
 // `own_breakdowns` has the runs in which the asking worker's calculator broke down.
 pub fn Scan.next_attempt(self, own_breakdowns: Set<RunId>) -> Attempt? {
   claim if result is some(attempt) {
-    @pending.has(attempt) and (@running.is_empty() or not @broke_down_in(attempt, own_breakdowns))
+    @owes(attempt) and (@running.is_empty() or not @broke_down_in(attempt, own_breakdowns))
   } else {
-    every attempt in @pending { @broke_down_in(attempt, own_breakdowns) }
+    every attempt in @pending {
+      @sets_aside(attempt) or @broke_down_in(attempt, own_breakdowns)
+    }
   }
 
   // Workers never all wait for each other.
-  claim if result is none and @running.is_empty() { @pending.is_empty() }
+  claim if result is none and @running.is_empty() { @has_nothing_to_do() }
 
   var choices = @pending.keys()
-  choices.retain(attempt => not @is_left_to_others(attempt, own_breakdowns))
+  choices.retain(attempt => {
+    not @is_set_aside(attempt) and not @is_left_to_others(attempt, own_breakdowns)
+  })
+
   choices.min_by(attempt => {
     breakdowns = @breakdowns.get(attempt)?.size else 0
     match attempt.source {
@@ -187,7 +332,7 @@ pub fn Scan.excuses_breakdown(self, attempt: Attempt) -> Bool {
 // Gives an owed attempt to a worker.
 pub fn Scan.start_run(edit self, attempt: Attempt, worker: Str) {
   // The attempt goes from owed to running, so nobody else can start it, and no other is lost.
-  claim succeeds == (old @pending).has(attempt)
+  claim succeeds == (old self).owes(attempt)
   claim if fails { identical(self, old self) }
   claim every other: Attempt {
     @pending.has(other) == ((old @pending).has(other) and other != attempt)
@@ -204,11 +349,11 @@ pub fn Scan.start_run(edit self, attempt: Attempt, worker: Str) {
       and @starts_from_best(run)
   }
 
-  // It leaves the results and the breakdowns alone.
+  // It leaves the results, the breakdowns and the limits alone.
   claim identical(@best, old @best) and identical(@wins, old @wins)
-  claim identical(@breakdowns, old @breakdowns)
+  claim identical(@breakdowns, old @breakdowns) and @amendment_count == old @amendment_count
 
-  if not @pending.has(attempt) { fail Refusal.not_owed }
+  if not @is_owed(attempt) { fail Refusal.not_owed }
   start = @start_of(attempt)
   id = @next_run_id()
   @pending.swap_remove(attempt)
@@ -250,11 +395,12 @@ pub fn Scan.end_run(edit self, id: RunId, outcome: Outcome, checksum: Checksum? 
   claim succeeds == (old @running).has(id)
   claim if fails { identical(self, old self) }
   claim not @running.has(id) and @run_count == old @run_count
+  claim @amendment_count == old @amendment_count
   claim every other: RunId {
     other == id or @running.get(other) == (old @running).get(other)
   }
 
-  // No owed attempt is lost, and only those that the outcome calls for are added.
+  // No pending attempt is lost, and only those that the outcome calls for are added.
   claim if (old @running).get(id) is some(run) {
     every attempt: Attempt {
       @pending.has(attempt)
@@ -298,6 +444,7 @@ pub fn Scan.end_run(edit self, id: RunId, outcome: Outcome, checksum: Checksum? 
       win = Win { run: id, point: attempt.point, energy: found, parent, checksum }
       @best[win.point] = win
       @wins[id] = win
+      if @lowest is none or (@lowest is some(low) and found < low.energy) { @lowest = win }
     }
     :no_result => {}
     :unanswered => {
@@ -315,21 +462,23 @@ fn Scan.reopens(self, point: Point, found: Energy) -> Bool {
   was.energy - found > @plan.tolerance
 }
 
-fn owe_neighbors(edit owed: Set<Attempt>, layout: Grid, center: Point) {
+fn owe_neighbors(edit pending: Set<Attempt>, layout: Grid, center: Point) {
   claim every attempt: Attempt {
-    owed.has(attempt)
-      == ((old owed).has(attempt)
+    pending.has(attempt)
+      == ((old pending).has(attempt)
         or (attempt.source == :neighbor(center) and layout.are_neighbors(center, attempt.point)))
   }
 
   claim if layout.has(center) {
-    every attempt in owed { (old owed).has(attempt) or layout.has(attempt.point) }
+    every attempt in pending { (old pending).has(attempt) or layout.has(attempt.point) }
   }
 
-  for point in layout.neighbors(center) { owed.add(Attempt { point, source: :neighbor(center) }) }
+  for point in layout.neighbors(center) {
+    pending.add(Attempt { point, source: :neighbor(center) })
+  }
 }
 
-// Whether `attempt` becomes owed when `run` ends with this outcome.
+// Whether `attempt` becomes pending when `run` ends with this outcome.
 spec fn Scan.calls_for(self, run: Run, outcome: Outcome, attempt: Attempt) -> Bool {
   here = run.attempt.point
   match outcome {

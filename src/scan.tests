@@ -208,3 +208,114 @@ test "however workers interleave, the best seed's shape reaches every point" (mo
     expect win.energy == -20 and scan.ancestry(point).last()?.parent == :seed(1)
   }
 }
+
+fn Scan.counts(self) -> (Int, Int) { (@owed_count(), @set_aside_count()) }
+
+test "a skipped point's attempts wait, and come back with their breakdowns and the latest best" {
+  var scan = scan_with_seeds([corner, corner])
+  scan.solve_seed(0, 10)
+  attempt = scan.reopened()[0]
+  broken = scan.begin(attempt)
+  scan.amend(Amendment { skip: [attempt.point, attempt.point], unskip: [corner] })
+  scan.end_run(broken, :unanswered)
+  expect scan.counts() == (4, 1)
+  expect scan.begin(attempt) fails Refusal.not_owed
+
+  scan.solve_seed(1, 9.5)
+  scan.amend(Amendment { unskip: [attempt.point] })
+  expect scan.counts() == (4, 0) and scan.breakdowns[attempt] == [broken]
+  retry = scan.begin(attempt)
+  expect scan.running[retry].start == :run(3)
+}
+
+test "a skipped point keeps its energy, counts as the lowest, and is started from" {
+  var scan = scan_with_seeds([corner, Point(0, 0)])
+  scan.solve_seed(1, 10)
+  low = scan.begin_seed(0)
+  scan.amend(Amendment { skip: [corner], window: :set(0) })
+  scan.end_run(low, :solved(5))
+  expect scan.best[corner].energy == 5 and scan.counts() == (4, 4)
+  expect scan.next_attempt(Set())?.source == :neighbor(corner)
+}
+
+table Spread  | low: Energy | high: Energy | window: Tolerance | set_aside: Int {
+  at_window   | -1          | 1            | 2                 | 0
+  just_beyond | -1          | 1            | 1.999999999       | 4
+  tie         | 1           | 1            | 0                 | 0
+  widest      | -4000000000 | 4000000000   | 7999999999        | 4
+  huge_window | -4000000000 | 4000000000   | 9000000000        | 0
+}
+
+test "the window is measured from the lowest energy, whenever that comes, and spares seeds" {
+  spread = each(Spread.all)
+  var scan = scan_with_seeds([corner, Point(0, 0), corner])
+  scan.amend(Amendment { window: :set(spread.window) })
+  for index in each([0, 1], [1, 0]) { scan.solve_seed(index, [spread.high, spread.low][index]) }
+  expect scan.counts() == (9 - spread.set_aside, spread.set_aside)
+  expect scan.next_attempt(Set())?.source == :seed(2)
+}
+
+test "an improvement within the tolerance brings attempts back, and makes no new ones" {
+  var scan = scan_with_seeds([corner, Point(0, 0), corner])
+  scan.solve_seed(1, 5)
+  scan.solve_seed(0, 7.5)
+  for attempt in scan.reopened()[..5] {
+    id = scan.begin(attempt)
+    scan.end_run(id, :no_result)
+  }
+
+  scan.amend(Amendment { window: :set(2) })
+  expect scan.counts() == (1, 3)
+  scan.solve_seed(2, 7)
+  expect scan.counts() == (3, 0)
+}
+
+test "a finished scan only reopens if an amendment makes an attempt owed" {
+  var scan = scan_with_seeds([corner])
+  scan.amend(Amendment { skip: [corner] })
+  expect scan.is_finished() and scan.next_attempt(Set()) is none
+  scan.amend(Amendment { seeds: [Seed { point: corner, name: "late" }], window: :remove })
+  expect scan.is_finished() and scan.counts() == (0, 2)
+  scan.amend(Amendment { unskip: [corner] })
+  expect not scan.is_finished() and scan.is_owed(Attempt { point: corner, source: :seed(1) })
+}
+
+test "an amendment with a point that's off the grid changes nothing" {
+  var scan = scan_with_seeds([corner])
+  (before, off) = (copy scan, Point(0, 45))
+  amendment = each(
+    Amendment { skip: [corner, off] },
+    Amendment { skip: [corner], unskip: [off] },
+    Amendment { seeds: [Seed { point: off, name: "off" }], window: :set(1) },
+  )
+
+  expect scan.amend(amendment) fails Refusal.off_grid
+  expect scan == before
+}
+
+type Steering = play(Move) | skip(u8) | unskip(u8) | window(u8) | no_window
+
+test "however it's steered, a scan loses nothing once its limits are lifted" (
+  steps: List<Steering>,
+) {
+  points = List.filled_by(16, cell => Point(cell / 4 * 90, cell * 90))
+  var scan = scan_with_seeds([corner, Point(0, 0)])
+  for step in steps {
+    match step {
+      :play(move) => scan.play(move)
+      :skip(cell) => scan.amend(Amendment { skip: [points[cell % 16]] })
+      :unskip(cell) => scan.amend(Amendment { unskip: [points[cell % 16]] })
+      :window(width) => scan.amend(Amendment { window: :set(Tolerance(width % 12)) })
+      :no_window => scan.amend(Amendment { window: :remove })
+    }
+
+    for move in [Move.start, :answer(0)] { scan.play(move) }
+  }
+
+  scan.amend(Amendment { unskip: copy points, window: :remove })
+  while not scan.is_finished() {
+    for move in [Move.start, :answer(0)] { scan.play(move) }
+  }
+
+  expect scan.pending.is_empty() and points.all(point => scan.best[point].energy == -20)
+}

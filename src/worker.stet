@@ -76,9 +76,7 @@ fn own_name() -> Text {
 }
 
 fn Worker.find_work(edit self) -> Next {
-  claim if succeeds and result is :finished {
-    @replica.replay.scan.pending.is_empty() and @replica.replay.scan.running.is_empty()
-  }
+  claim if succeeds and result is :finished { @replica.replay.scan.has_nothing_to_do() }
 
   // A run comes with the shape that was read, and so checked, for it.
   claim if succeeds and result is :calculate(held) {
