@@ -5,12 +5,15 @@
 //
 // A line is on the disk before the next is begun, so a crash can tear only the last. That one is
 // ignored. A bad line anywhere else is damage, and is refused.
+//
+// An amendment may be too long for a line, so its JSON is cut into parts, with a line for each.
+// Only the last of them changes the scan, so one that's cut short counts for nothing.
 part proofs/journal
 
 import codec
 import crc
 import json { Json }
-import ./scan { Attempt, Checksum, Outcome, Plan, RunId, Scan }
+import ./scan { Amendment, Attempt, Checksum, Outcome, Plan, RunId, Scan }
 
 // A checksum and a line number, each with its space.
 const max_header_size = 8 + 1 + 19 + 1
@@ -21,11 +24,18 @@ const max_line_size = 256
 // What that leaves for a worker's name, as JSON. It's enough for 64 bytes of host name and a pid.
 pub const max_name_size = 78
 
-pub type Event = started(Started) | ended(Ended)
+// What it leaves for a part of an amendment, as a JSON string.
+const max_part_size = 157
+
+// A build that doesn't know a case refuses its line, where it would ignore a new field.
+pub type Event = started(Started) | ended(Ended) | amended(Part)
 
 // The run's number follows from its place in the journal, and is written for people who read it.
 pub data Started { run: RunId, attempt: Attempt, worker: Text }
 pub data Ended { run: RunId, outcome: Outcome, shape_checksum: Checksum? = none }
+
+// `text` begins at byte `at` of an amendment's JSON, which has `of` bytes in all.
+pub data Part { at: Size, of: Size, text: Text }
 
 pub Event is Json { is_saved = true }
 
@@ -35,19 +45,38 @@ pub Damaged is Shown {
   fn text(self) -> LogLine { "line {@line_number} of the journal is damaged" }
 }
 
+// `draft` has the parts so far of an amendment that isn't whole.
+pub data State { scan: Scan, draft: List<u8> }
+
+type BadPart {}
+
 // The scan that the journal's first `size` bytes describe. `contents` is those bytes, for proofs.
 pub type Replay {
   pub readonly scan: Scan,
+  pub readonly draft: List<u8> = [],
   pub readonly size: Size,
   line_count: Int,
   pub readonly contents: ProofOnly<List<u8>>,
 }
   // The scan depends on those bytes alone, whether they were read at once, read in parts or written
   // by this worker. So workers that have seen the same bytes agree.
-  claim scan_in(@contents) is some(described) and identical(described, @scan)
+  claim state_in(@contents) is some(described)
+    and identical(described, State { scan: @scan, draft: @draft })
   claim @size == @contents.size and @line_count == @contents.count_of('\n')
 
 pub fn first_line(plan: Plan) -> Text { frame(1, json.encode(plan)) }
+
+// As much of an amendment's JSON, from `at` on, as fits in a line.
+pub fn part_at(whole: Str, at: Size) -> Part {
+  var text = whole[at..].first_bytes(max_part_size)
+
+  // With its closing quote, that ending would look like the start of another line's JSON.
+  while json.encode(text).size > max_part_size or text.ends_with(" \{") {
+    text = text.first_bytes(text.size - 1)
+  }
+
+  Part { at, of: whole.size, text }
+}
 
 // Replays a journal from its start.
 pub fn Replay.new(contents: [u8]) -> Replay {
@@ -106,17 +135,17 @@ pub fn Replay.read_on(edit self, added: [u8]) {
 // Returns false, and changes nothing, if this can't be the next line.
 fn Replay.read_line(edit self, line: [u8]) -> Bool {
   proved require not line.has('\n')
-  claim result == (scan_in(old @contents + line + ['\n']) is not none)
+  claim result == (state_in(old @contents + line + ['\n']) is not none)
   claim @contents == if result { old @contents + line + ['\n'] } else { old @contents }
   claim if result {
-    identical(next_scan(old @scan, line, old @line_count + 1), some(@scan))
+    identical(next_state((old self).state(), line, old @line_count + 1), some(@state()))
   }
 
   proof one_more_line(@contents, line)
   if not could_be_one_line(line) { return false }
   body = unframe(line, @line_count + 1) else return false
   event = decode_event(body) else return false
-  apply(edit @scan, event) catch _ { return false }
+  apply(edit @scan, edit @draft, event) catch _ { return false }
   @size += line.size + 1
   @line_count += 1
   @contents = proof_only(@contents + line + ['\n'])
@@ -134,7 +163,7 @@ fn could_be_one_line(line: [u8]) -> Bool {
 // Applies a new event, and returns the line that has to be added to the journal for it.
 pub fn Replay.add(edit self, event: Event) -> Text {
   claim @contents == old @contents + result.bytes
-  claim applied(old @scan, event) is some(next) and identical(next, @scan)
+  claim applied((old self).state(), event) is some(next) and identical(next, @state())
 
   // A worker learns of its own event as the others will, by reading the line.
   line = frame(@line_count + 1, json.encode(event))
@@ -143,7 +172,7 @@ pub fn Replay.add(edit self, event: Event) -> Text {
 }
 
 fn begin(line: [u8]) -> Scan? {
-  claim identical(result, first_scan(line))
+  claim identical(result, first_state(line)?.scan)
 
   new_scan(try decode_plan(try unframe(line, 1)))
 }
@@ -154,7 +183,7 @@ fn new_scan(plan: Plan) -> Scan? {
   Scan(plan) catch _ { return none }
 }
 
-fn apply(edit state: Scan, event: Event) {
+fn apply(edit state: Scan, edit draft: List<u8>, event: Event) {
   // The claims above rest on this function, so it has to pass each event on as it is.
   claim before Scan.start_run(_, attempt, worker) {
     event is :started(started) and started.attempt == attempt and started.worker == worker
@@ -164,21 +193,38 @@ fn apply(edit state: Scan, event: Event) {
     event == :ended(Ended { run, outcome, shape_checksum })
   }
 
-  claim Scan.start_run.calls.size + Scan.end_run.calls.size == 1
-  claim succeeds == (Scan.start_run returned _ or Scan.end_run returned _)
+  claim before apply_part(_, _, given) { event == :amended(given) }
+  claim Scan.start_run.calls.size + Scan.end_run.calls.size + apply_part.calls.size == 1
+  claim succeeds == (Scan.start_run returned _ or Scan.end_run returned _ or apply_part returned _)
 
   match event {
     :started(started) => state.start_run(started.attempt, started.worker)
     :ended(ended) => state.end_run(ended.run, ended.outcome, ended.shape_checksum)
+    :amended(given) => apply_part(edit state, edit draft, given)
   }
 }
 
+// A first part replaces the draft, which can only be from an amendment that was cut short.
+fn apply_part(edit state: Scan, edit draft: List<u8>, given: Part) {
+  end = given.at + given.text.size
+  if (given.at != 0 and given.at != draft.size) or end > given.of { fail BadPart {} }
+  if end < given.of {
+    draft.truncate(given.at)
+    draft.extend(given.text)
+    return
+  }
+
+  amendment = decode_amendment(draft[..given.at] + given.text.bytes) else fail BadPart {}
+  state.amend(amendment)
+  draft.clear()
+}
+
 // This is for claims, which can't call a function that edits its argument.
-fn applied(state: Scan, event: Event) -> Scan? {
-  claim if result is some(next) { loses_nothing(state, next) }
+fn applied(state: State, event: Event) -> State? {
+  claim if result is some(next) { loses_nothing(state.scan, next.scan) }
 
   var next = copy state
-  apply(edit next, event) catch _ { return none }
+  apply(edit next.scan, edit next.draft, event) catch _ { return none }
   next
 }
 
@@ -196,6 +242,14 @@ fn decode_event(body: [u8]) -> Event? {
   }
 
   json.decode_saved<Event>(body) catch _ { return none }
+}
+
+fn decode_amendment(body: [u8]) -> Amendment? {
+  claim every amendment: Amendment {
+    if json.spells(body, amendment) { result == amendment }
+  }
+
+  json.decode_saved<Amendment>(body) catch _ { return none }
 }
 
 fn checksum(contents: [u8]) -> Text {
@@ -234,8 +288,8 @@ fn strip_checksum(line: [u8]) -> [u8]? {
 // without an amendment.
 pub proof fn growing_loses_nothing(earlier: [u8], later: [u8]) {
   require earlier.is_prefix_of(later)
-  claim if scan_in(good_part(earlier)) is some(was) {
-    scan_in(good_part(later)) is some(now) and loses_nothing(was, now)
+  claim if state_in(good_part(earlier)) is some(was) {
+    state_in(good_part(later)) is some(now) and loses_nothing(was.scan, now.scan)
   }
 
   more_lines_lose_nothing(good_part(later), good_part(earlier).size)
@@ -243,20 +297,20 @@ pub proof fn growing_loses_nothing(earlier: [u8], later: [u8]) {
 
 // A good journal can still be read if it's cut anywhere after its plan, as by a crash.
 pub proof fn any_cut_is_readable(contents: [u8], size: Int) {
-  require scan_in(contents) is not none, 0 <= size <= contents.size
+  require state_in(contents) is not none, 0 <= size <= contents.size
   claim if contents[..size].find_last('\n') is some(end) {
     is_readable(contents[..size]) and good_part(contents[..size]) == contents[..end + 1]
   }
 
   if contents[..size].find_last('\n') is some(end) {
-    if scan_in(contents[..end + 1]) is none { stays_bad(contents, end + 1) }
+    if state_in(contents[..end + 1]) is none { stays_bad(contents, end + 1) }
     reading_stops(contents[..end + 1], contents[end + 1..size])
   }
 }
 
 // A bad line that has anything at all after it is never passed over.
 pub proof fn damage_is_refused(contents: [u8], size: Int) {
-  require 0 < size < contents.size, contents[size - 1] == '\n', scan_in(contents[..size]) is none
+  require 0 < size < contents.size, contents[size - 1] == '\n', state_in(contents[..size]) is none
   claim not is_readable(contents)
 
   spec good = good_part(contents)
@@ -273,28 +327,32 @@ spec fn loses_nothing(was: Scan, now: Scan) -> Bool {
     })
 }
 
-// The scan that some whole lines describe, if every one of them is good.
-pub spec fn scan_in(contents: [u8]) -> Scan? {
+spec fn Replay.state(self) -> State { State { scan: @scan, draft: @draft } }
+
+// The state that some whole lines describe, if every one of them is good.
+pub spec fn state_in(contents: [u8]) -> State? {
   decreases contents.size
 
   if contents.last() != '\n' { return none }
   lines = contents[..contents.size - 1]
-  end = lines.find_last('\n') else return first_scan(lines)
-  next_scan(try scan_in(contents[..end + 1]), lines[end + 1..], contents.count_of('\n'))
+  end = lines.find_last('\n') else return first_state(lines)
+  next_state(try state_in(contents[..end + 1]), lines[end + 1..], contents.count_of('\n'))
 }
 
-spec fn first_scan(line: [u8]) -> Scan? { new_scan(try decode_plan(try body_of(line, 1))) }
+spec fn first_state(line: [u8]) -> State? {
+  State { scan: try new_scan(try decode_plan(try body_of(line, 1))), draft: [] }
+}
 
-spec fn next_scan(state: Scan, line: [u8], line_number: Int) -> Scan? {
+spec fn next_state(state: State, line: [u8], line_number: Int) -> State? {
   if not is_one_line(line) { return none }
   applied(state, try decode_event(try body_of(line, line_number)))
 }
 
 // The longest start of a journal that describes a scan.
 pub spec fn good_part(contents: [u8]) -> [u8] {
-  claim result.is_prefix_of(contents) and (result.is_empty() or scan_in(result) is not none)
+  claim result.is_prefix_of(contents) and (result.is_empty() or state_in(result) is not none)
 
-  if contents.is_empty() or scan_in(contents) is not none { return contents }
+  if contents.is_empty() or state_in(contents) is not none { return contents }
   good_part(contents[..contents.size - 1])
 }
 

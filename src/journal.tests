@@ -18,7 +18,7 @@ fn sample() -> Text {
 }
 
 // A Replay has no `==`, since one of its fields is only for proofs. These are the rest.
-fn Replay.fields(self) -> (Scan, Size, Int) { (@scan, @size, @line_count) }
+fn Replay.fields(self) -> (Scan, List<u8>, Size, Int) { (@scan, @draft, @size, @line_count) }
 
 test "a journal reads back exactly" {
   replay = Replay(sample())
@@ -34,6 +34,7 @@ test "the longest event fits in a line" {
   event = each(
     Event.started(Started { run: largest, attempt, worker }),
     Event.ended(Ended { run: largest, outcome: :solved(-3999999999.000000001), shape_checksum }),
+    Event.amended(Part { at: 1 << 56, of: 1 << 56, text: "t".repeat(max_part_size - 2) }),
   )
 
   expect could_be_one_line(frame(largest, json.encode(event)).trim_suffix("\n"))
@@ -160,4 +161,17 @@ test "a plan with a seed that's off its grid is damage" {
 test "an event that the rules refuse is damage" {
   event = Event.ended(Ended { run: 9, outcome: :no_result })
   expect Replay(sample() + frame(6, json.encode(event))) fails Damaged { line_number: 6 }
+}
+
+test "a part that's out of place, or ends something that isn't an amendment, is damage" {
+  begun = sample() + frame(6, json.encode(Event.amended(Part { at: 0, of: 3, text: "\{" })))
+  with_part = each(
+    Part { at: 2, of: 4, text: "}" },
+    Part { at: 1, of: 1, text: "}" },
+    Part { at: 1, of: 2, text: "]" },
+  )
+
+  expect Replay(begun + frame(7, json.encode(Event.amended(with_part)))) fails Damaged {
+    line_number: 7,
+  }
 }

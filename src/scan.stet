@@ -52,6 +52,8 @@ pub data Amendment {
 
 pub type WindowChange = keep | set(Tolerance) | remove
 
+pub Amendment is Json { is_saved = true }
+
 pub type Refusal = off_grid | not_owed | not_running
 
 pub type Scan {

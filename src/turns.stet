@@ -1,8 +1,10 @@
 // Workers take turns at the journal. In its turn, a worker first catches up with the others, so
 // whatever it decides is based on everything that has happened.
 import io
+import json
 import ./folder { ScanFolder }
 import ./journal { Event, Replay }
+import ./scan { Amendment }
 
 // One worker's copy of the scan. Give it up after a failure, since it may then be ahead of the
 // disk.
@@ -58,6 +60,17 @@ pub fn Replica.record(edit self, edit turn: Turn, event: Event) {
     // cut it off, but that may have failed too.
     turn.log.cut_to(turn.log.synced_size)
     fail e
+  }
+}
+
+// Each part is synced before the next is written, so a crash can still tear only one line.
+pub fn Replica.record_amendment(edit self, edit turn: Turn, amendment: Amendment) {
+  whole = json.encode(amendment)
+  var at = 0
+  while at < whole.size {
+    next = journal.part_at(whole, at)
+    @record(edit turn, :amended(next))
+    at += next.text.size
   }
 }
 

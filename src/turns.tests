@@ -82,3 +82,49 @@ test "a torn end is cut off before the next line is added" {
   Disk.restart(0)
   expect workers_of(scan_folder.read()) == expected
 }
+
+fn Replica.amend(edit self, amendment: Amendment) {
+  var turn = @begin_turn()
+  @record_amendment(edit turn, amendment)
+  @end_turn(turn)
+}
+
+fn with_seed_named(name: Str) -> Amendment {
+  Amendment { seeds: [Seed { point: Point(90, 0), name }], skip: [Point(0, 0)], window: :set(2) }
+}
+
+fn check_reads_back(amendment: Amendment) {
+  scan_folder = new_scan()
+  var replica = Replica(scan_folder), expected = scan_folder.read().scan
+  replica.amend(amendment)
+  expected.amend(amendment)
+  Disk.restart(0)
+  expect scan_folder.read().scan == expected
+}
+
+test "an amendment reads back, whatever its seed is called" (name: Text) {
+  check_reads_back(with_seed_named(name.repeat(20)))
+}
+
+test "an amendment reads back, wherever an awkward name is cut" {
+  awkward = each(` {`, ` {"`, `\`, "\n", "é😀")
+  check_reads_back(with_seed_named("x".repeat(each(0..4)) + awkward.repeat(200)))
+}
+
+test "an amendment that's cut at any byte counts for nothing, and isn't part of the next" {
+  scan_folder = new_scan()
+  (start, before) = (scan_folder.read().size, scan_folder.read().scan)
+  var killed = Replica(scan_folder)
+  killed.amend(with_seed_named("x".repeat(200)))
+  written = io.read("scan/journal")
+  expect written.count(byte => byte == '\n') >= 4
+  io.save("scan/journal", written[..each(start..written.size)])
+  expect scan_folder.read().scan == before
+
+  var next = Replica(scan_folder)
+  next.start_seed(0, "after", () => {})
+  next.amend(Amendment { skip: List.filled(10, Point(180, 180)) })
+  after = scan_folder.read().scan
+  expect after.plan == before.plan and after.window is none
+  expect after.skipped.keys() == [Point(180, 180)] and after.running.size == 1
+}

@@ -92,6 +92,7 @@ fn Worker.find_work(edit self) -> Next {
         and any ScanFolder.lock_claim(_, id) returned _ { id == started.run }
       :ended(ended) => ended.outcome == :unanswered
         and any ScanFolder.is_claimed(_, id) returned is_held { id == ended.run and not is_held }
+      :amended(_) => false
     }
   }
 

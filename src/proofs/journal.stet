@@ -6,17 +6,17 @@ proof fn one_more_line(contents: [u8], line: [u8]) {
 
   spec longer = contents + line + ['\n']
   claim longer.count_of('\n') == contents.count_of('\n') + 1
-  claim if contents.is_empty() { identical(scan_in(longer), first_scan(line)) }
-  claim if scan_in(contents) is some(state) {
-    identical(scan_in(longer), next_scan(state, line, contents.count_of('\n') + 1))
+  claim if contents.is_empty() { identical(state_in(longer), first_state(line)) }
+  claim if state_in(contents) is some(state) {
+    identical(state_in(longer), next_state(state, line, contents.count_of('\n') + 1))
   }
 }
 
 // Nothing that's added makes up for a bad line.
 proof fn stays_bad(contents: [u8], size: Int) {
-  require 0 < size <= contents.size, contents[size - 1] == '\n', scan_in(contents[..size]) is none
+  require 0 < size <= contents.size, contents[size - 1] == '\n', state_in(contents[..size]) is none
   decreases contents.size
-  claim scan_in(contents) is none
+  claim state_in(contents) is none
 
   if size < contents.size and contents[..contents.size - 1].find_last('\n') is some(end) {
     stays_bad(contents[..end + 1], size)
@@ -25,8 +25,8 @@ proof fn stays_bad(contents: [u8], size: Int) {
 
 // A reader that stops at the first line that's bad or unfinished has read all of the good part.
 proof fn reading_stops(good: [u8], rest: [u8]) {
-  require good.is_empty() or scan_in(good) is not none
-  require if rest.cut('\n') is (line, some(_)) { scan_in(good + line + ['\n']) is none }
+  require good.is_empty() or state_in(good) is not none
+  require if rest.cut('\n') is (line, some(_)) { state_in(good + line + ['\n']) is none }
   decreases rest.size
   claim good_part(good + rest) == good
 
@@ -40,9 +40,9 @@ proof fn reading_stops(good: [u8], rest: [u8]) {
 proof fn more_lines_lose_nothing(contents: [u8], size: Int) {
   decreases contents.size
   claim if 0 <= size <= contents.size
-      and scan_in(contents[..size]) is some(was)
-      and scan_in(contents) is some(now) {
-    loses_nothing(was, now)
+      and state_in(contents[..size]) is some(was)
+      and state_in(contents) is some(now) {
+    loses_nothing(was.scan, now.scan)
   }
 
   if 0 < size < contents.size
