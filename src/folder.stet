@@ -71,8 +71,8 @@ pub fn ScanFolder.read_shape(self, state: Scan, shape: ShapeId) -> List<u8> {
   contents
 }
 
-pub fn ScanFolder.save_shape(self, id: RunId, contents: [u8]) {
-  io.save(@shape_file(:run(id)), contents)
+pub fn ScanFolder.save_shape(self, shape: ShapeId, contents: [u8]) {
+  io.save(@shape_file(shape), contents)
 }
 
 // The kernel releases this lock however its holder ends. So unlike a lease, it needs no clock, and

@@ -8,7 +8,8 @@ import ./energy { Tolerance }
 import ./folder { ScanFolder }
 import ./grid { Grid, Point, Step }
 import ./reports
-import ./scan { Plan, Scan, Seed, Win }
+import ./scan { Amendment, Plan, Scan, Seed, Win, WindowChange }
+import ./turns { Replica }
 import ./worker
 
 // The exit code of `status` while there's work left.
@@ -18,6 +19,7 @@ const in_progress: u8 = 3
 type Action =
   | init(folder: cli.File, Init)  // make a new folder for a scan
   | work(folder: cli.File, Work)  // run attempts until the scan is finished
+  | amend(folder: cli.File, Amend)  // add seeds to a scan, skip points or set an energy window
   | status(folder: cli.File)  // show progress, and exit with 0 if it's finished or 3 if not
   | grid(folder: cli.File)  // print the energies as CSV
   | ancestry(folder: cli.File, Ancestry)  // print where the winning shapes came from, as CSV
@@ -30,7 +32,23 @@ data Init {
   tolerance: Tolerance = 0.00001,  // only a greater improvement reopens a point's neighbors
 }
 
-type Seeds = List<(cli.File, Int, Int)> where it.size > 0, "is needed"
+type SeedOption = (cli.File, Int, Int)
+type Seeds = List<SeedOption> where it.size > 0, "is needed"
+
+data Amend {
+  seeds: List<SeedOption>,   // another starting shape and its two angles
+  skip: List<(Int, Int)>,    // set aside the attempts at this point
+  unskip: List<(Int, Int)>,  // stop skipping this point
+  window: Tolerance?,        // set aside attempts that start more than this above the lowest energy
+  no_window: Bool,           // remove the window
+}
+  where seeds.size + skip.size + unskip.size > 0 or window is not none or no_window,
+    "amend needs --seed, --skip, --unskip, --window or --no-window",
+    window is none or not no_window, "--window can't be used with --no-window",
+    not Set.of(points(skip)).has_any(Set.of(points(unskip))),
+    "--skip and --unskip name the same point"
+
+fn points(angles: [(Int, Int)]) -> List<Point> { angles.map(pair => Point(pair.0, pair.1)) }
 
 data Work {
   calculator: cli.Setting,         // is run as PROGRAM RUN_FOLDER
@@ -62,6 +80,13 @@ Init is cli.Cli {
   tolerance as "--tolerance ENERGY"
 }
 
+Amend is cli.Cli {
+  seeds as "--seed FILE ANGLE ANGLE"
+  skip as "--skip ANGLE ANGLE"
+  unskip as "--unskip ANGLE ANGLE"
+  window as "--window ENERGY"
+}
+
 fn init(scan_folder: ScanFolder, options: Init) {
   claim before ScanFolder.create(_, plan, saved) {
     every index, seed in plan.seeds {
@@ -70,8 +95,14 @@ fn init(scan_folder: ScanFolder, options: Init) {
   }
 
   layout = Grid { first_step: options.step, second_step: options.second_step else options.step }
+  (seeds, shapes) = read_seeds(layout, options.seeds)
+  scan_folder.create(Plan { grid: layout, tolerance: options.tolerance, seeds }, shapes)
+}
+
+// Returns the seeds, and the shape of each.
+fn read_seeds(layout: Grid, options: [SeedOption]) -> (List<Seed>, List<List<u8>>) {
   var seeds = List<Seed>(), shapes = List<List<u8>>()
-  for (file, first, second) in options.seeds {
+  for (file, first, second) in options {
     point = Point(first, second)
     if not layout.has(point) {
       fail error.other("{file}: {point} isn't on the grid, whose angles are multiples of the step")
@@ -83,7 +114,34 @@ fn init(scan_folder: ScanFolder, options: Init) {
     shapes.push(shape)
   }
 
-  scan_folder.create(Plan { grid: layout, tolerance: options.tolerance, seeds }, shapes)
+  (seeds, shapes)
+}
+
+fn amend(scan_folder: ScanFolder, options: Amend) {
+  var replica = Replica(scan_folder)
+  layout = replica.replay.scan.plan.grid
+  (skip, unskip) = (points(options.skip), points(options.unskip))
+  for point in skip + unskip { check_on_grid(layout, point) }
+  (seeds, shapes) = read_seeds(layout, options.seeds)
+  window: WindowChange = match options.window {
+    some(width) => :set(width)
+    none => if options.no_window { :remove } else { :keep }
+  }
+
+  // The seeds' numbers are only known in the turn. Their shapes come first, so that the journal
+  // never names one that a crash has lost.
+  var turn = replica.begin_turn()
+  for index, shape in shapes {
+    scan_folder.save_shape(:seed(replica.replay.scan.plan.seeds.size + index), shape)
+  }
+
+  replica.record_amendment(edit turn, Amendment { seeds, skip, unskip, window })
+  replica.end_turn(turn)
+  print_lines([reports.summary(replica.replay.scan)])
+}
+
+fn check_on_grid(layout: Grid, point: Point) {
+  if not layout.has(point) { fail error.other("{point} isn't on the grid") }
 }
 
 fn work(scan_folder: ScanFolder, options: Work) {
@@ -118,12 +176,18 @@ fn read_results(scan_folder: ScanFolder) -> Scan {
     Log.line("anglescan: the scan isn't finished, so this may change")
   }
 
+  match replay.scan.set_aside_count() {
+    0 => {}
+    1 => Log.line("anglescan: 1 attempt is set aside")
+    count => Log.line("anglescan: {count} attempts are set aside")
+  }
+
   replay.scan
 }
 
 fn best_at(state: Scan, angles: (Int, Int)) -> Win {
   point = Point(angles.0, angles.1)
-  if not state.plan.grid.has(point) { fail error.other("{point} isn't on the grid") }
+  check_on_grid(state.plan.grid, point)
   state.best.get(point) else fail error.other("{point} has no result")
 }
 
@@ -147,6 +211,7 @@ fn run(action: Action) -> u8 {
   match action {
     :init(top, options) => init(ScanFolder { top: top.path() }, options)
     :work(top, options) => work(ScanFolder { top: top.path() }, options)
+    :amend(top, options) => amend(ScanFolder { top: top.path() }, options)
     :status(top) => return show_status(ScanFolder { top: top.path() })
     :grid(top) => print_lines(reports.energy_grid(read_results(ScanFolder { top: top.path() })))
     :ancestry(top, options) => show_ancestry(ScanFolder { top: top.path() }, options)

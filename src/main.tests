@@ -496,6 +496,7 @@ fn journal_text() -> Text { read_file("scan/journal") else panic("init made it")
 
 const every_command: List<Text> = [
   work_command,
+  "amend scan --window 1",
   "status scan",
   "grid scan",
   "ancestry scan",
@@ -777,5 +778,100 @@ test "a line whose sync failed isn't built on, even if the first cut fails too" 
     main_host().edit_disk(disk => disk.lose_added_bytes())
     power_loss()
     workers
+  })
+}
+
+fn printed(lines: [Text]) -> CommandResult { CommandResult { stdout: lines.join("\n") + "\n" } }
+
+// (0, 0) has -1 and (180, 0) has 1. An attempt at (0, 180) has broken down.
+const begun_journal: List<Text> = [
+  `bb3e7a9a 1 {"grid":{"first_step":180,"second_step":180},"tolerance":0.000010000,"seeds":[{"point":{"first":0,"second":0},"name":"seed","checksum":"60f144fd87d8eafbbc56ea54fdf50c685c649d1c65ee93074abb39848b2c7514"}]}`,
+  `b31f4401 2 {"started":{"run":1,"attempt":{"point":{"first":0,"second":0},"source":{"seed":0}},"worker":"7"}}`,
+  `93e277a6 3 {"ended":{"run":1,"outcome":{"solved":-1.000000000},"shape_checksum":"875636f6b5c3d44673169d135fdbd265d8509c643fba5b39fde92676c729b6f9"}}`,
+  `6b2fc55a 4 {"started":{"run":2,"attempt":{"point":{"first":180,"second":0},"source":{"neighbor":{"first":0,"second":0}}},"worker":"7"}}`,
+  `93c74a66 5 {"ended":{"run":2,"outcome":{"solved":1.000000000},"shape_checksum":"7d1cfc6c106e9dd02e308d0acabbdd2de1663bf1be3f5eee7d7fe5fc900d7546"}}`,
+  `71f5ada8 6 {"started":{"run":3,"attempt":{"point":{"first":0,"second":180},"source":{"neighbor":{"first":0,"second":0}}},"worker":"7"}}`,
+  `35135159 7 {"ended":{"run":3,"outcome":"unanswered"}}`,
+]
+
+test "a scan is steered by a window, a skipped point and a seed" with scenarios {
+  with_scan("--seed low 0 0 --step 180", () => {
+    write_file("scan/journal", begun_journal.join("\n") + "\n")
+    for index, name in ["seed-0", "run-1", "run-2"] {
+      write_file("scan/shapes/{name}", "C 0 0 {index}\n")
+    }
+
+    in_progress_with = "in progress: 2 of 4 points have an energy, with 0 running and"
+    finished = "finished: 2 of 4 points have an energy, after 3 runs; 3 set aside"
+    expect run_command("amend scan --window 2") == printed(["{in_progress_with} 3 owed"])
+    expect run_command("amend scan --window 1.999999999 --skip 360 -180") == printed([finished])
+    expect run_command("amend scan --unskip 0 180 --seed empty 0 0")
+      == failure("empty: the shape is empty")
+    expect run_command("status scan")
+      == printed([finished, "window: 1.999999999", "skipped: (0, 180)"])
+    expect run_command("work scan --calculator flaky-xxxxxx") == printed([finished])
+    for command in ["grid scan", "shape scan --at 0 0", "ancestry scan"] {
+      shown = run_command(command)
+      expect shown.exit_code == 0 and shown.stderr == "anglescan: 3 attempts are set aside\n"
+    }
+
+    write_file("twist", "C 1 1 1\n")
+    expect run_command("amend scan --seed twist 180 0")
+      == printed(["{in_progress_with} 1 owed; 3 set aside"])
+    expect run_command("amend scan --unskip 0 180 --no-window")
+      == printed(["{in_progress_with} 4 owed"])
+    expect run_command("status scan") == CommandResult {
+      exit_code: 3,
+      stdout: "{in_progress_with} 4 owed\nowed after 1 breakdown: (0, 180) from (0, 0)\n",
+    }
+  })
+}
+
+test "the limits come straight after the summary, in the grid's order" with scenarios {
+  with_scan("--seed low 0 0 --seed low 90 0 --step 90", () => {
+    _ = start_slow_worker()
+    skips = "--skip 180 -90 --skip 90 0 --skip 270 180 --skip -90 270 --skip 450 0"
+    expect run_command("amend scan {skips} --unskip 0 0 --window 0").exit_code == 0
+    lines = run_command("status scan").stdout.lines().map(line => "{line}")
+    expect lines[..6] == [
+      "in progress: 0 of 16 points have an energy, with 1 running and 0 owed; 1 set aside",
+      "window: 0.000000000",
+      "skipped: (-90, -90)",
+      "skipped: (-90, 180)",
+      "skipped: (90, 0)",
+      "skipped: (180, -90)",
+    ]
+
+    expect lines.size == 7 and lines[6].starts_with("run 1: ")
+    expect run_command("grid scan").stderr.lines() == [
+      "anglescan: the scan isn't finished, so this may change",
+      "anglescan: 1 attempt is set aside",
+    ]
+  })
+}
+
+table BadAmend    | options: Str                      | exit_code: Int | message: Str {
+  no_option       | ""                                | 2              | "amend needs"
+  negative_window | "--window -1"                     | 2              | "can't be negative"
+  both_windows    | "--window 0 --no-window"          | 2              | "--no-window"
+  same_point      | "--skip 0 180 --unskip 360 -180"  | 2              | "the same point"
+  skip_off_grid   | "--seed low 0 0 --skip 0 10"      | 1              | "(0, 10) isn't on the grid"
+  unskip_off_grid | "--skip 0 0 --unskip 0 10"        | 1              | "(0, 10) isn't on the grid"
+  seed_off_grid   | "--window 1 --seed low 0 10"      | 1              | "(0, 10) isn't on the grid"
+  missing_seed    | "--seed low 0 0 --seed gone 0 0"  | 1              | "no such file"
+  empty_seed      | "--seed low 0 0 --seed empty 0 0" | 1              | "the shape is empty"
+}
+
+test "a bad amendment is refused, and changes nothing" with scenarios {
+  with_scan("--seed low 0 0", () => {
+    before = journal_text()
+    for bad in BadAmend.all {
+      refused = run_command("amend scan {bad.options}")
+      expect refused.exit_code == bad.exit_code and refused.stderr.contains(bad.message)
+      expect refused.stdout == "" and journal_text() == before
+      expect read_file("scan/shapes/seed-1") is none
+    }
+
+    expect run_command("amend other --no-window") == failure("there's no scan in other")
   })
 }

@@ -11,23 +11,31 @@ pub fn describe(plan: Plan, attempt: Attempt) -> LogLine {
 
 pub fn summary(state: Scan) -> Text {
   solved = "{state.best.size} of {state.plan.grid.point_count()} points have an energy"
-  if state.is_finished() {
+  progress = if state.is_finished() {
     "finished: {solved}, after {state.run_count.with_noun("run", "runs")}"
   } else {
-    "in progress: {solved}, with {state.running.size} running and {state.pending.size} owed"
+    "in progress: {solved}, with {state.running.size} running and {state.owed_count()} owed"
   }
+
+  set_aside = state.set_aside_count()
+  if set_aside == 0 { progress } else { "{progress}; {set_aside} set aside" }
 }
 
-// The summary, and whatever the scan may be waiting for.
+// The summary, the limits, and whatever the scan may be waiting for.
 pub fn status(state: Scan) -> List<Text> {
   var lines: List<Text> = [summary(state)]
+  if state.window is some(window) { lines.push("window: {window}") }
+  for point in state.skipped.keys().sorted_by(point => (point.first, point.second)) {
+    lines.push("skipped: {point}")
+  }
+
   for run in state.running.values().sorted_by(run => run.id) {
     worker: LogLine = "{run.worker}"
     lines.push("run {run.id}: {describe(state.plan, run.attempt)}: claimed by {worker}")
   }
 
   for attempt, runs in state.breakdowns {
-    if not state.pending.has(attempt) { continue }
+    if not state.is_owed(attempt) { continue }
     breakdowns = runs.size.with_noun("breakdown", "breakdowns")
     lines.push("owed after {breakdowns}: {describe(state.plan, attempt)}")
   }

@@ -14,7 +14,8 @@ pub data Plan { grid: Grid, tolerance: Tolerance, seeds: List<Seed> }
 
 pub Plan is Json { is_saved = true }
 
-// An older scan is never given any, since the older workers that may share it can't read them.
+// An older scan is given none, since the older workers that may share it can't read them. It gets
+// its first with a seed from an amendment, which shuts those workers out anyway.
 pub fn Plan.has_checksums(self) -> Bool { @seeds.any(seed => seed.checksum is not none) }
 
 // A calculation that's worth making. It names a neighbor and not a shape, so that one that has had

@@ -165,7 +165,9 @@ fn Worker.report(edit self, run: Run, answer: Answer) {
     event is :ended(ended) and ended.run == run.id and match answer {
       :solved(found, shape) => ended.outcome == :solved(found)
         and (not replica.replay.scan.is_new_best(run.attempt.point, found)
-          or any ScanFolder.save_shape(_, id, saved) returned _ { id == run.id and saved == shape })
+          or any ScanFolder.save_shape(_, id, saved) returned _ {
+            id == :run(run.id) and saved == shape
+          })
       :no_result => ended.outcome == :no_result
       :broke_down(_) => ended.outcome == :unanswered
     }
@@ -192,7 +194,7 @@ fn Worker.report(edit self, run: Run, answer: Answer) {
     :solved(found, shape) => {
       // The shape comes first, so that the journal never names one that a crash has lost.
       if @replica.replay.scan.is_new_best(run.attempt.point, found) {
-        @scan_folder.save_shape(run.id, shape)
+        @scan_folder.save_shape(:run(run.id), shape)
         if @replica.replay.scan.plan.has_checksums() { shape_checksum = folder.checksum_of(shape) }
       }
 
