@@ -875,3 +875,84 @@ test "a bad amendment is refused, and changes nothing" with scenarios {
     expect run_command("amend other --no-window") == failure("there's no scan in other")
   })
 }
+
+test "skipping a point that always crashes lets a scan finish, and loses nothing" with scenarios {
+  with_scan("--seed high 0 0 --seed high 0 180 --step 90", () => {
+    expect run_command("work scan --calculator picky-0_180 --max-breakdowns 6").exit_code == 1
+    stuck = run_command("status scan")
+    summary = "in progress: 15 of 16 points have an energy, with 0 running and 5 owed"
+    expect stuck.stdout.lines()[0] == summary and stuck.stdout.count("owed after") == 5
+
+    expect run_command("amend scan --skip 0 180").exit_code == 0
+    runs = saved_scan().run_count
+    expect run_command("status scan") == printed([
+      "finished: 15 of 16 points have an energy, after {runs} runs; 5 set aside",
+      "skipped: (0, 180)",
+    ])
+
+    expect run_command("amend scan --unskip 0 180") == printed([summary])
+    expect run_command("status scan") == stuck
+    expect run_command(work_command).stdout.starts_with("finished: 16 of 16 points")
+  })
+}
+
+test "a run in progress at a point that's skipped still counts" with scenarios {
+  with_scan("--seed high 0 0 --step 180", () => {
+    running = start_command(work_command)
+    wait(1s)
+    expect run_command("amend scan --skip 0 0")
+      == printed(["in progress: 0 of 4 points have an energy, with 1 running and 0 owed"])
+    expect running.wait_for_exit(10m) == 0
+    expect running.stdout() == "finished: 4 of 4 points have an energy, after 7 runs; 2 set aside\n"
+  })
+}
+
+test "a seed that's added to a finished scan is like any other" with scenarios {
+  with_scan("--seed high 0 0 --step 180", () => {
+    expect run_command(work_command).stdout.ends_with("after 9 runs\n")
+    grid_before = run_command("grid scan").stdout
+    expect run_command("amend scan --seed low 180 180").exit_code == 0
+    remove_file("low")
+    expect run_command("grid scan").stdout == grid_before
+
+    write_file("scan/shapes/seed-1", "-3")
+    expect is_refusal(run_command(work_command), "scan/shapes/seed-1")
+    write_file("scan/shapes/seed-1", "-2")
+    ended = run_command(work_command)
+    expect ended.stdout == "finished: 4 of 4 points have an energy, after 18 runs\n"
+    expect ended.stderr.starts_with("run 10: (180, 180) from low: -2.000000000\n")
+    expect run_command("grid scan").stdout.count("-2.000000000") == 4
+    for angles in ["0 0", "0 180", "180 0", "180 180"] {
+      expect run_command("ancestry scan --at {angles}").stdout
+        .ends_with("\nseed-1,180,180,,,seed\n")
+    }
+
+    tree = run_command("ancestry scan").stdout
+    expect tree.lines()[1..3] == ["seed-0,0,0,,,seed", "seed-1,180,180,,,seed"]
+    expect tree.count(",beaten") == 4
+  })
+}
+
+test "an idle worker takes up what an amendment brings" with scenarios {
+  with_scan("--seed low 0 0 --step 180", () => {
+    _ = start_slow_worker()
+    idle = start_command(work_command)
+    wait(1m)
+    expect run_command("amend scan --seed high 180 180 --skip 0 0").exit_code == 0
+    wait(10m)
+    expect idle.exit_code() is none
+      and run_command("status scan").stdout.lines()[0]
+        == "in progress: 3 of 4 points have an energy, with 1 running and 0 owed; 2 set aside"
+  })
+}
+
+test "an older scan can be given a seed, and has checksums from then on" with scenarios {
+  with_older_scan(7, () => {
+    write_file("scan/shapes/run-1", two_atoms)
+    expect run_command("amend scan --seed low 180 180").exit_code == 0
+    expect run_command("shape scan --at 0 0").stdout == two_atoms
+    expect run_command(work_command).stdout.starts_with("finished: 4 of 4 points")
+    write_file("scan/shapes/run-4", "-3")
+    expect is_refusal(run_command("shape scan --at 180 180"), "scan/shapes/run-4")
+  })
+}
