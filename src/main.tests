@@ -956,3 +956,19 @@ test "an older scan can be given a seed, and has checksums from then on" with sc
     expect is_refusal(run_command("shape scan --at 180 180"), "scan/shapes/run-4")
   })
 }
+
+test "a breakdown at a skipped point counts, unless it leaves the scan finished" with scenarios {
+  has_more = each(false, true)
+  with_scan("--seed low 0 0 --step 180" + if has_more { " --seed low 180 0" } else { "" }, () => {
+    Exec.register("broken", Script { steps: [:sleep(10s)], code: 7 })
+    running = start_command("work scan --calculator broken --max-breakdowns 1")
+    wait(1s)
+    expect run_command("amend scan --skip 0 0").exit_code == 0
+    expect running.wait_for_exit(1m) == Int(has_more) and saved_scan().run_count == 1
+    finished = "finished: 0 of 4 points have an energy, after 1 run; 1 set aside\n"
+    expect running.stdout() == if has_more { "" } else { finished }
+
+    expect run_command("amend scan --unskip 0 0").exit_code == 0
+    expect run_command("status scan").stdout.ends_with("owed after 1 breakdown: (0, 0) from low\n")
+  })
+}

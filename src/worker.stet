@@ -55,7 +55,8 @@ pub fn work(scan_folder: ScanFolder, tool: Calculator, max_breakdowns: Int) -> T
           breakdowns_in_a_row = 0
         }
 
-        if breakdowns_in_a_row >= max_breakdowns {
+        // An attempt that was set aside as it ran isn't owed again, so the scan may be finished.
+        if breakdowns_in_a_row >= max_breakdowns and not worker.replica.replay.scan.is_finished() {
           fail error.other("the calculator keeps breaking down, and its attempts are still owed")
         }
       }
