@@ -972,3 +972,62 @@ test "a breakdown at a skipped point counts, unless it leaves the scan finished"
     expect run_command("status scan").stdout.ends_with("owed after 1 breakdown: (0, 0) from low\n")
   })
 }
+
+// These take several lines of the journal.
+const new_limits = "--skip 0 0 --skip 0 180 --skip 180 0 --unskip 180 180 --window 5"
+
+test "whatever fails, all of an amendment's limits are set or none" with scenarios {
+  with_scan("--seed high 180 180 --step 180", () => {
+    expect run_command("amend scan --skip 180 180").exit_code == 0
+    check_all_or_nothing("amend scan {new_limits}", reads: ["status scan"], ignored_files: [
+      "scan/journal",
+    ])
+  })
+}
+
+test "whatever fails, an amendment's seeds come with their shapes or not at all" with scenarios {
+  set_time_limit(120s)
+  with_scan("--seed hopeless 180 180 --step 180", () => {
+    before = saved_scan()
+    ended = simulate(() => {
+      run_command("amend scan --seed high 180 180 --seed low 180 180 {new_limits}")
+    })
+
+    power_loss()
+    after = saved_scan()
+    is_amended = after != before
+    expect is_amended or ended.exit_code != 0
+    if is_amended {
+      expect after.plan.seeds.size == 3 and after.skipped.size == 3
+    }
+
+    expect (after.window == 5) == is_amended
+
+    // If it was lost, this seed takes a number whose file may have been left behind.
+    expect run_command("amend scan --seed hopeless 180 180").exit_code == 0
+    expect run_command(work_command).exit_code == 0
+    expect saved_scan().run_count == if is_amended { 4 } else { 2 }
+    expect saved_scan().best.values().map(win => win.energy) == if is_amended { [-2] } else { [] }
+  })
+}
+
+test "two amendments at once take effect one after the other" with scenarios {
+  with_scan("--seed hopeless 0 0 --step 180", () => {
+    check_concurrent(
+      "amend scan --seed high 180 180 {new_limits}",
+      "amend scan --seed low 0 180 --unskip 0 180 --window 1",
+    )
+  })
+}
+
+test "a worker that finishes as a seed is added either runs it or leaves it owed" with scenarios {
+  with_scan("--seed hopeless 0 0 --step 180", () => {
+    expect run_command(work_command).exit_code == 0
+    Exec.register("broken", Script { code: 7 })
+    check_concurrent(
+      "amend scan --seed low 0 180",
+      "work scan --calculator broken --max-breakdowns 1",
+      reads: ["status scan"],
+    )
+  })
+}
