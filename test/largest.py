@@ -60,3 +60,13 @@ assert output("grid", "scan").count("-1.000000000") == 360 * 360
 assert output("ancestry", "scan").count(",best") == 360 * 360
 assert output("ancestry", "scan", "--at", "170", "170").count(",best") == 341
 assert output("shape", "scan", "--at", "180", "180") == "-1"
+
+# Nearly as many points as a command line can hold, with a seed among them and one beyond.
+skipped = [(first, second) for first in range(-179, -79) for second in range(-179, 181)]
+skips = [word for point in skipped for word in ["--skip", *map(str, point)]]
+seeds = ["--seed", "seed", "-100", "0", "--seed", "seed", "0", "0"]
+assert output("amend", "scan", *skips, *seeds, "--window", "0").endswith("1 owed; 1 set aside\n")
+summary = summary.replace("401 runs", "402 runs; 1 set aside")
+assert output("work", "scan", "--calculator", "./flat") == summary
+limits = "window: 0.000000000\n" + "".join(f"skipped: {point}\n" for point in skipped)
+assert output("status", "scan") == summary + limits

@@ -6,7 +6,7 @@ import os
 import subprocess
 import time
 from collections import Counter
-from dataclasses import dataclass
+from dataclasses import dataclass, field
 from decimal import Decimal
 from pathlib import Path
 
@@ -38,12 +38,31 @@ def on_circle(first, second):
 
 
 @dataclass
+class Amendment:
+    seeds: list = field(default_factory=list)
+    skip: list = field(default_factory=list)
+    unskip: list = field(default_factory=list)
+    window: Decimal = None  # An infinite one stands for --no-window.
+
+    def options(self):
+        for index, (shape, point) in enumerate(self.seeds):
+            Path(f"late-{index}").write_text(shape)
+            yield from ["--seed", f"late-{index}", *point]
+        for option, points in [("--skip", self.skip), ("--unskip", self.unskip)]:
+            for point in points:
+                yield from [option, *point]
+        if self.window is not None:
+            yield from ["--window", self.window] if self.window.is_finite() else ["--no-window"]
+
+
+@dataclass
 class Scan:
     folder: str
     steps: tuple
     tolerance: Decimal
     seeds: list  # Each is a shape and a point.
     calculator: Path
+    amendments: list = field(default_factory=list)  # These are made as the workers run.
 
     def init(self):
         options = ["--step", self.steps[0], "--second-step", self.steps[1]]
@@ -61,15 +80,18 @@ class Scan:
     def run_workers(self):
         workers = [self.start_worker() for _ in range(6)]
         try:
-            for _ in range(KILLS):
+            for kill in range(KILLS):
                 time.sleep(0.03)
+                if kill % 3 == 0 and kill // 3 < len(self.amendments):
+                    output("amend", self.folder, *self.amendments[kill // 3].options())
                 victim = workers.pop(0)
                 victim.kill()
                 victim.communicate()
                 workers.append(self.start_worker())
             for worker in workers:
                 summary, _ = worker.communicate(timeout=300)
-                assert worker.returncode == 0 and summary == output("status", self.folder), summary
+                assert worker.returncode == 0
+                assert summary == output("status", self.folder).splitlines(True)[0], summary
         finally:
             for worker in workers:
                 worker.kill()
@@ -85,10 +107,13 @@ class Scan:
     def run_file(self, run, name):
         return Path(f"{self.folder}/runs/{run}/{name}")
 
+    def all_seeds(self):
+        return self.seeds + [seed for amendment in self.amendments for seed in amendment.seeds]
+
     def shape(self, name):
         kind, number = name.split("-")
         if kind == "seed":
-            return self.seeds[int(number)][0]
+            return self.all_seeds()[int(number)][0]
         return self.run_file(number, "shape").read_text()
 
     def events(self):
@@ -102,31 +127,50 @@ class Model:
 
     def __init__(self, scan):
         self.scan = scan
-        self.owed = {(on_circle(*point), f"seed-{index}")
-                     for index, (_, point) in enumerate(scan.seeds)}
+        self.pending, self.skipped, self.window, self.seed_count = set(), set(), Decimal("inf"), 0
+        self.amend(Amendment(scan.seeds))
+        amendments = list(scan.amendments)
         self.running, self.lowest, self.winners, self.parents = {}, {}, {}, {}
         self.seen = Counter()
         for kind, event in scan.events():
             if kind == "started":
                 self.start(event["run"], event["attempt"])
-            else:
+            elif kind == "ended":
                 self.end(event["run"], event["outcome"])
-        assert not self.owed and not self.running, (self.owed, self.running)
+            elif event["at"] + len(event["text"]) == event["of"]:
+                self.amend(amendments.pop(0))
+        assert not amendments and not self.running, (amendments, self.running)
+        assert all(self.is_set_aside(*attempt) for attempt in self.pending), self.pending
         assert self.seen["abandoned"] <= KILLS, "a living worker's answer was thrown away"
+
+    def amend(self, amendment):
+        for _, point in amendment.seeds:
+            self.pending.add((on_circle(*point), f"seed-{self.seed_count}"))
+            self.seed_count += 1
+        self.skipped |= {on_circle(*point) for point in amendment.skip}
+        self.skipped -= {on_circle(*point) for point in amendment.unskip}
+        if amendment.window is not None:
+            self.window = amendment.window
+
+    def is_set_aside(self, point, origin):
+        is_seed = isinstance(origin, str)
+        return point in self.skipped or (
+            not is_seed and self.lowest[origin] - min(self.lowest.values()) > self.window)
 
     def start(self, run, attempt):
         [(kind, source)] = attempt["source"].items()
         origin = f"seed-{source}" if kind == "seed" else on_circle(**source)
         assert f"run-{run}" not in self.parents
         self.running[run] = (on_circle(**attempt["point"]), origin)
-        self.owed.remove(self.running[run])
+        assert not self.is_set_aside(*self.running[run]), run
+        self.pending.remove(self.running[run])
         self.parents[f"run-{run}"] = origin if kind == "seed" else self.winners[origin]
 
     def end(self, run, outcome):
         point, origin = self.running.pop(run)
         broke = self.scan.run_file(run, "broke").exists()
         if outcome == "unanswered":
-            self.owed.add((point, origin))
+            self.pending.add((point, origin))
             self.seen["broke down" if broke else "abandoned"] += 1
             return
 
@@ -144,10 +188,16 @@ class Model:
             self.lowest[point], self.winners[point] = found, f"run-{run}"
             self.seen["beaten"] += was.is_finite()
         if was - found > self.scan.tolerance:
-            self.owed |= {(neighbor, point) for neighbor in self.scan.neighbors(point)}
+            self.pending |= {(neighbor, point) for neighbor in self.scan.neighbors(point)}
 
 
 def check_reports(scan, model):
+    summary, *limits = output("status", scan.folder).splitlines()
+    assert summary.endswith(f" runs; {len(model.pending)} set aside" if model.pending else " runs")
+    skipped = sorted(tuple(180 - (180 - angle) % 360 for angle in point) for point in model.skipped)
+    window = [f"window: {model.window:.9f}"] if model.window.is_finite() else []
+    assert limits == window + [f"skipped: {point}" for point in skipped], limits
+
     header, *rows = csv.reader(output("grid", scan.folder).splitlines())
     cells = {on_circle(row[0], second): cell
              for row in rows for second, cell in zip(header[1:], row[1:], strict=True)}
@@ -156,7 +206,7 @@ def check_reports(scan, model):
 
     tree = list(csv.DictReader(output("ancestry", scan.folder).splitlines()))
     standings = Counter(row["standing"] for row in tree)
-    assert standings == Counter(seed=len(scan.seeds), best=len(model.winners),
+    assert standings == Counter(seed=len(scan.all_seeds()), best=len(model.winners),
                                 beaten=model.seen["beaten"])
     assert all(row["parent"] == model.parents.get(row["shape"], "") for row in tree)
 
@@ -198,3 +248,16 @@ assert not any(first == 90 for first, _ in oblong.lowest)
 seeds = [(straight, (180, 0)), (twisted, (0, -120))]
 narrow = run_and_check(Scan("narrow", (180, 20), Decimal(0), seeds, unreliable))
 assert narrow.seen["broke down"] and narrow.seen["no result"], narrow.seen
+
+# A wall goes up and is partly taken down, as the window moves. The scan ends with limits in force.
+wall = [(first, second) for first in [120, -120] for second in range(0, 360, 30)]
+amendments = [
+    Amendment(skip=wall, window=Decimal(1)),
+    Amendment(seeds=[(twisted, (60, 60)), (straight, (120, 0))]),
+    Amendment(window=Decimal("inf")),
+    Amendment(unskip=wall[12:], skip=[(180, 180)], window=Decimal(0)),
+    Amendment(seeds=[(twisted, (0, 0))], window=Decimal("4.5")),
+]
+steered = run_and_check(
+    Scan("steered", (30, 30), Decimal("0.01"), [(straight, (180, 180))], unreliable, amendments))
+assert {point in steered.skipped for point, _ in steered.pending} == {True, False}, steered.pending
