@@ -337,8 +337,10 @@ pub fn Scan.start_run(edit self, attempt: Attempt, worker: Str) {
   // The attempt goes from owed to running, so nobody else can start it, and no other is lost.
   claim succeeds == (old self).owes(attempt)
   claim if fails { identical(self, old self) }
-  claim every other: Attempt {
-    @pending.has(other) == ((old @pending).has(other) and other != attempt)
+  claim if succeeds {
+    every other: Attempt {
+      @pending.has(other) == ((old @pending).has(other) and other != attempt)
+    }
   }
 
   // It adds just one run, under a number that has never been used.
