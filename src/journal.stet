@@ -68,6 +68,9 @@ pub fn first_line(plan: Plan) -> Text { frame(1, json.encode(plan)) }
 
 // As much of an amendment's JSON, from `at` on, as fits in a line.
 pub fn part_at(whole: Str, at: Size) -> Part {
+  claim result.at == at and result.of == whole.size
+  claim result.text.bytes.is_prefix_of(whole.bytes[at..])
+
   var text = whole[at..].first_bytes(max_part_size)
 
   // With its closing quote, that ending would look like the start of another line's JSON.
@@ -164,6 +167,7 @@ fn could_be_one_line(line: [u8]) -> Bool {
 pub fn Replay.add(edit self, event: Event) -> Text {
   claim @contents == old @contents + result.bytes
   claim applied((old self).state(), event) is some(next) and identical(next, @state())
+  claim if event is :amended(given) { follows_part((old self).state(), given, @state()) }
 
   // A worker learns of its own event as the others will, by reading the line.
   line = frame(@line_count + 1, json.encode(event))
@@ -206,6 +210,10 @@ fn apply(edit state: Scan, edit draft: List<u8>, event: Event) {
 
 // A first part replaces the draft, which can only be from an amendment that was cut short.
 fn apply_part(edit state: Scan, edit draft: List<u8>, given: Part) {
+  claim if succeeds {
+    follows_part(State { scan: old state, draft: old draft }, given, State { scan: state, draft })
+  }
+
   end = given.at + given.text.size
   if (given.at != 0 and given.at != draft.size) or end > given.of { fail BadPart {} }
   if end < given.of {
@@ -225,6 +233,13 @@ fn applied(state: State, event: Event) -> State? {
 
   var next = copy state
   apply(edit next.scan, edit next.draft, event) catch _ { return none }
+  next
+}
+
+// This is for claims too.
+pub fn amended(state: Scan, amendment: Amendment) -> Scan? {
+  var next = copy state
+  next.amend(amendment) catch _ { return none }
   next
 }
 
@@ -327,7 +342,17 @@ spec fn loses_nothing(was: Scan, now: Scan) -> Bool {
     })
 }
 
-spec fn Replay.state(self) -> State { State { scan: @scan, draft: @draft } }
+// A part changes nothing in the scan unless it's the last, which makes the whole amendment.
+pub spec fn follows_part(was: State, given: Part, now: State) -> Bool {
+  if given.at > was.draft.size { return false }
+  joined = was.draft[..given.at] + given.text.bytes
+  if joined.size < given.of { return identical(now.scan, was.scan) and now.draft == joined }
+  every amendment: Amendment {
+    if json.spells(joined, amendment) { identical(amended(was.scan, amendment), some(now.scan)) }
+  }
+}
+
+pub spec fn Replay.state(self) -> State { State { scan: @scan, draft: @draft } }
 
 // The state that some whole lines describe, if every one of them is good.
 pub spec fn state_in(contents: [u8]) -> State? {

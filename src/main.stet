@@ -101,6 +101,11 @@ fn init(scan_folder: ScanFolder, options: Init) {
 
 // Returns the seeds, and the shape of each.
 fn read_seeds(layout: Grid, options: [SeedOption]) -> (List<Seed>, List<List<u8>>) {
+  claim if succeeds {
+    result.0.size == result.1.size
+      and every index, seed in result.0 { seed.checksum == folder.checksum_of(result.1[index]) }
+  }
+
   var seeds = List<Seed>(), shapes = List<List<u8>>()
   for (file, first, second) in options {
     point = Point(first, second)
@@ -118,6 +123,19 @@ fn read_seeds(layout: Grid, options: [SeedOption]) -> (List<Seed>, List<List<u8>
 }
 
 fn amend(scan_folder: ScanFolder, options: Amend) {
+  // Each new seed's shape is saved first, under the seed's number, and has the seed's checksum.
+  claim before Replica.record_amendment(replica, _, amendment) {
+    every index, seed in amendment.seeds {
+      any ScanFolder.save_shape(_, id, saved) returned _ {
+        id is :seed(number)
+          and number == replica.replay.scan.plan.seeds.size + index
+          and seed.checksum == folder.checksum_of(saved)
+      }
+    }
+  }
+
+  claim if succeeds { Replica.record_amendment returned _ }
+
   var replica = Replica(scan_folder)
   layout = replica.replay.scan.plan.grid
   (skip, unskip) = (points(options.skip), points(options.unskip))
@@ -131,8 +149,15 @@ fn amend(scan_folder: ScanFolder, options: Amend) {
   // The seeds' numbers are only known in the turn. Their shapes come first, so that the journal
   // never names one that a crash has lost.
   var turn = replica.begin_turn()
+  first_new = replica.replay.scan.plan.seeds.size
   for index, shape in shapes {
-    scan_folder.save_shape(:seed(replica.replay.scan.plan.seeds.size + index), shape)
+    invariant every done in 0..index {
+      any ScanFolder.save_shape(_, id, saved) returned _ {
+        id is :seed(number) and number == first_new + done and saved == shapes[done]
+      }
+    }
+
+    scan_folder.save_shape(:seed(first_new + index), shape)
   }
 
   replica.record_amendment(edit turn, Amendment { seeds, skip, unskip, window })

@@ -131,6 +131,17 @@ pub spec fn Scan.sets_aside(self, attempt: Attempt) -> Bool {
       and any _, win in @best { start.energy.units > win.energy.units + window.units })
 }
 
+// Limits hold back no more than the user asked for. Away from skipped points, that's nothing
+// without a window, and with one it's never a seed or an attempt from the lowest energy.
+pub proof fn limits_spare_the_rest(state: Scan, attempt: Attempt) {
+  require state.pending.has(attempt), not state.skipped.has(attempt.point)
+  claim if state.window is none or attempt.source is :seed(_) { not state.is_finished() }
+  claim if attempt.source is :neighbor(point)
+      and every _, win in state.best { state.best[point].energy <= win.energy } {
+    not state.is_finished()
+  }
+}
+
 pub spec fn Scan.owes(self, attempt: Attempt) -> Bool {
   @pending.has(attempt) and not @sets_aside(attempt)
 }

@@ -54,6 +54,10 @@ pub fn Replica.record(edit self, edit turn: Turn, event: Event) {
       and run.start == (old @replay.scan).start_of(started.attempt)
   }
 
+  claim if succeeds and event is :amended(given) {
+    journal.follows_part((old @replay).state(), given, @replay.state())
+  }
+
   turn.log.add(@replay.add(event))
   turn.log.sync() catch e {
     // The line would still read back, and others would build on it. The failed sync has tried to
@@ -65,9 +69,24 @@ pub fn Replica.record(edit self, edit turn: Turn, event: Event) {
 
 // Each part is synced before the next is written, so a crash can still tear only one line.
 pub fn Replica.record_amendment(edit self, edit turn: Turn, amendment: Amendment) {
+  // The parts add up to this amendment, and all of them are synced before this returns.
+  claim if succeeds {
+    identical(journal.amended(old @replay.scan, amendment), some(@replay.scan))
+  }
+
+  claim if succeeds { turn.log.synced_size == turn.log.size }
+
   whole = json.encode(amendment)
   var at = 0
   while at < whole.size {
+    invariant 0 <= at <= whole.size
+    invariant if at < whole.size {
+      identical(@replay.scan, old @replay.scan) and whole.bytes[..at].is_prefix_of(@replay.draft)
+    } else {
+      identical(journal.amended(old @replay.scan, amendment), some(@replay.scan))
+        and turn.log.synced_size == turn.log.size
+    }
+
     next = journal.part_at(whole, at)
     @record(edit turn, :amended(next))
     at += next.text.size
