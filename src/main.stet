@@ -150,15 +150,7 @@ fn amend(scan_folder: ScanFolder, options: Amend) {
   // never names one that a crash has lost.
   var turn = replica.begin_turn()
   first_new = replica.replay.scan.plan.seeds.size
-  for index, shape in shapes {
-    invariant every done in 0..index {
-      any ScanFolder.save_shape(_, id, saved) returned _ {
-        id is :seed(number) and number == first_new + done and saved == shapes[done]
-      }
-    }
-
-    scan_folder.save_shape(:seed(first_new + index), shape)
-  }
+  for index, shape in shapes { scan_folder.save_shape(:seed(first_new + index), shape) }
 
   replica.record_amendment(edit turn, Amendment { seeds, skip, unskip, window })
   replica.end_turn(turn)

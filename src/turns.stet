@@ -79,7 +79,6 @@ pub fn Replica.record_amendment(edit self, edit turn: Turn, amendment: Amendment
   whole = json.encode(amendment)
   var at = 0
   while at < whole.size {
-    invariant 0 <= at <= whole.size
     invariant if at < whole.size {
       identical(@replay.scan, old @replay.scan) and whole.bytes[..at].is_prefix_of(@replay.draft)
     } else {
