@@ -1,7 +1,7 @@
 # Notes
 
 ## Open questions about the spec
-None.
+- **Should `--redo` be able to raise an energy?** Its ticket says that the lowest of the new answers becomes the point's energy, but SPEC.md says that a recorded energy never rises (rule 1). They clash when every new answer is above the recorded energy. There rule 1 is kept, and the point keeps its energy, shape and parent. So a redo mends an empty cell or a spike that's too high, but not an energy that's wrongly low. To allow that, rule 1 needs an exception, and we need to know what becomes of the shapes that descend from the withdrawn one.
 
 ## Rules that must always hold
 1. A point's recorded energy never rises, whatever order results arrive in.
@@ -13,14 +13,15 @@ None.
 7. An attempt that always crashes doesn't, by being retried, cost workers while other runs are in progress. Nor is it retried forever.
 8. In a new scan, every shape that's printed or started from is the one that was saved. In an older one, it's never empty.
 9. An attempt is never started while it's set aside, and is owed again as soon as the limits allow. It's set aside while its point is skipped, or while it starts from a neighbor whose recorded energy is more than the window above the scan's lowest.
-10. An amendment takes effect whole or not at all, even if it's killed or the power fails. It changes no recorded energy, shape or ancestry, and stops no run.
+10. An amendment, with its redos, takes effect whole or not at all, even if it's killed or the power fails. It changes no recorded energy, shape or ancestry, and stops no run.
 11. An older build never ignores or undoes an amendment.
+12. A redo leaves exactly one attempt waiting from each neighbor that has an energy, and makes no other.
 
 ## Other rules
 - A step is a whole number of degrees that divides 360, up to 180. The grid's angles are its multiples, and are shown from above -180 up to 180. Any spelling is accepted, so 270 is -90.
 - `init` makes a new folder, and refuses one that exists, a seed that's off the grid and an empty seed. The grid and the tolerance can't be changed afterward, and a seed can't be removed. A worker that starts before `init` fails, so that a mistyped folder is noticed.
 - Energies are rounded to nine decimal places, and a tie goes to the even one. One beyond ±4,000,000,000, or an empty shape, is a breakdown.
-- Of two equal results, the earlier keeps the point. An improvement of exactly the tolerance reopens nothing.
+- Of two equal results, the earlier keeps the point, unless the point was redone between the starts of their runs. Then the one that started after the redo takes it, and reopens nothing. An improvement of exactly the tolerance reopens nothing.
 - A result that's lower, but within the tolerance, is recorded with its shape. So a point always has the lowest energy that was reported for it.
 - Small improvements don't add up: each is measured from the point's recorded energy, and not from the one that last reopened its neighbors.
 - If a point improves twice before a neighbor has been tried from it, that's one attempt, from the later shape.
@@ -30,6 +31,8 @@ None.
 - Whether a breakdown counts toward giving up is settled as the attempt is taken. It doesn't if another run is in progress and the attempt has broken down since its last answer, for any worker.
 - A run whose attempt has been set aside meanwhile may still break down, and that counts as usual. But if the scan is then finished, its worker exits with 0 and doesn't give up.
 - `amend` exits with 2 for no option, a negative window, `--window` with `--no-window`, or one point that's both skipped and unskipped. It exits with 1 for a point off the grid, or a seed that's empty or can't be read. Those change nothing. If it only fails to print its summary, it exits with 1 and the amendment stands.
+- A redo goes by the neighbors that have an energy at that moment, skipped or not. It doesn't unskip its point. A seed's attempt that's still waiting or running there is left as it is.
+- A run that was in progress at a redo still counts, though it began with the old settings. So if its answer is lower than the new ones, it keeps the point.
 - Amendments take turns with each other and with the workers, who wait while one is written. One that's cut short may leave lines in the journal, which count for nothing, and a seed's file in `shapes/`, which the next seed replaces.
 - A scan can finish with points that have no energy, if the calculator answered `none` or attempts are set aside. Their cells in the grid are empty.
 - `grid`, `shape` and `ancestry` work during a scan, and say on standard error that it isn't finished.
@@ -44,6 +47,7 @@ None.
 - A worker checks a shape just before it would start from it. If that's refused, no run is recorded, so the attempt stays owed with no breakdown, and each worker stops when it comes to that attempt. A shape that nothing needs isn't checked.
 - An older scan keeps its format, so older builds can go on sharing it. They can't read a new scan, and say that line 1 of its journal is damaged.
 - Builds from before `amend` say that an amendment's first line is damaged, even if it was cut short or changed nothing. A seed that's added to an older scan has a checksum, and so does each shape that wins after that.
+- Builds from before `--redo` say that the last line of an amendment that has one is damaged. They can still read any other amendment.
 - A calculator inside the scan's folder is refused, and so is a link that leads out of that folder, as to scratch space.
 - A command syncs the journal before it shows anything. So a scan has to be copied out of a place where nothing can be synced, such as a squashfs archive, before it can be read.
 - Nothing in `runs/` is cleaned up. It can be deleted whenever no worker is running.
