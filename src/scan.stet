@@ -49,11 +49,16 @@ pub data Amendment {
   skip: List<Point> = [],
   unskip: List<Point> = [],
   window: WindowChange = :keep,
+  redo: List<Point> = [],
 }
 
 pub type WindowChange = keep | set(Tolerance) | remove
 
-pub Amendment is Json { is_saved = true }
+// A build refuses an amendment with a field that it doesn't know, so unused ones are left out.
+pub Amendment is Json {
+  is_saved = true
+  omits_defaults = true
+}
 
 pub type Refusal = off_grid | not_owed | not_running
 
@@ -214,7 +219,8 @@ fn owe_seeds(edit pending: Set<Attempt>, seeds: [Seed], first: Size) {
 pub fn Scan.amend(edit self, amendment: Amendment) {
   claim succeeds
     == ((every seed in amendment.seeds { @plan.grid.has(seed.point) })
-      and (every point in amendment.skip + amendment.unskip { @plan.grid.has(point) }))
+      and (every point in amendment.skip + amendment.unskip { @plan.grid.has(point) })
+      and (every point in amendment.redo { @plan.grid.has(point) }))
   claim if fails { identical(self, old self) }
 
   // All of it takes effect.
@@ -235,13 +241,19 @@ pub fn Scan.amend(edit self, amendment: Amendment) {
     }
   }
 
-  // No attempt is lost, and the only new ones are those of the new seeds.
+  // No attempt is lost. The only new ones are those of the new seeds, and those at a point that's
+  // redone, from each of its neighbors that has an energy.
   claim every attempt: Attempt {
     @pending.has(attempt)
       == ((old @pending).has(attempt)
         or (attempt.source is :seed(index)
           and index >= old @plan.seeds.size
-          and @plan.has_seed(index, attempt.point)))
+          and @plan.has_seed(index, attempt.point))
+        or (succeeds
+          and amendment.redo.has(attempt.point)
+          and attempt.source is :neighbor(start)
+          and @plan.grid.are_neighbors(start, attempt.point)
+          and @best.has(start)))
   }
 
   // It leaves the results, the runs and the breakdowns alone.
@@ -251,11 +263,13 @@ pub fn Scan.amend(edit self, amendment: Amendment) {
 
   is_on_grid = amendment.seeds.all(seed => @plan.grid.has(seed.point))
     and (amendment.skip + amendment.unskip).all(point => @plan.grid.has(point))
+    and amendment.redo.all(point => @plan.grid.has(point))
   if not is_on_grid { fail Refusal.off_grid }
 
   first_new = @plan.seeds.size
   @plan.seeds.extend(amendment.seeds)
   owe_seeds(edit @pending, @plan.seeds, first_new)
+  for point in amendment.redo { owe_from_neighbors(edit @pending, @plan.grid, @best, point) }
   @skipped.extend(amendment.skip)
   for point in amendment.unskip { @skipped.swap_remove(point) }
   match amendment.window {
@@ -265,6 +279,26 @@ pub fn Scan.amend(edit self, amendment: Amendment) {
   }
 
   @amendment_count += 1
+}
+
+fn owe_from_neighbors(
+  edit pending: Set<Attempt>,
+  layout: Grid,
+  best: Map<Point, Win>,
+  point: Point,
+) {
+  claim every attempt: Attempt {
+    pending.has(attempt)
+      == ((old pending).has(attempt)
+        or (attempt.point == point
+          and attempt.source is :neighbor(start)
+          and layout.are_neighbors(start, point)
+          and best.has(start)))
+  }
+
+  for start in layout.neighbors(point) {
+    if best.has(start) { pending.add(Attempt { point, source: :neighbor(start) }) }
+  }
 }
 
 fn Scan.is_set_aside(self, attempt: Attempt) -> Bool {

@@ -286,6 +286,7 @@ test "an amendment with a point that's off the grid changes nothing" {
   amendment = each(
     Amendment { skip: [corner, off] },
     Amendment { skip: [corner], unskip: [off] },
+    Amendment { skip: [corner], redo: [corner, off] },
     Amendment { seeds: [Seed { point: off, name: "off" }], window: :set(1) },
   )
 
@@ -293,7 +294,61 @@ test "an amendment with a point that's off the grid changes nothing" {
   expect scan == before
 }
 
-type Steering = play(Move) | skip(u8) | unskip(u8) | window(u8) | no_window
+// These are neighbors of the corner, across each wraparound.
+const across_first = Attempt { point: corner, source: :neighbor(Point(-90, 180)) }
+const across_second = Attempt { point: corner, source: :neighbor(Point(180, -90)) }
+
+// A finished scan, in which the corner has 10, and just those two of its neighbors have an energy.
+fn scan_to_redo() -> Scan {
+  var scan = scan_with_seeds([corner, Point(-90, 180), Point(180, -90), Point(90, 90)])
+  for index, found in [Energy(10), 1, 2, 3] { scan.solve_seed(index, found) }
+  scan.dismiss_reopened()
+  scan
+}
+
+fn Scan.redo(edit self, point: Point) { @amend(Amendment { redo: [point] }) }
+
+test "a redo makes one attempt from each neighbor that has an energy, and none from a seed" {
+  var scan = scan_to_redo()
+  before = copy scan.best
+  scan.amend(Amendment { redo: List.filled(each(1, 2), corner) })
+  expect scan.pending == Set.of([across_first, across_second]) and scan.best == before
+}
+
+test "a redo makes no attempt if no neighbor has an energy" {
+  var scan = scan_to_redo()
+  scan.redo(each(Point(0, 0), Point(90, 90)))
+  expect scan.is_finished() and scan.pending.is_empty()
+}
+
+test "a redo doesn't double a waiting attempt, or clear its breakdowns" {
+  var scan = scan_to_redo()
+  scan.redo(corner)
+  broken = scan.begin(across_first)
+  scan.end_run(broken, :unanswered)
+  scan.redo(corner)
+  expect scan.counts() == (2, 0) and scan.breakdowns[across_first] == [broken]
+}
+
+test "a redo has a running attempt made once more, however its run ends" {
+  var scan = scan_to_redo()
+  scan.redo(corner)
+  running = scan.begin(across_first)
+  scan.redo(corner)
+  expect scan.running.keys() == [running]
+  scan.end_run(running, each(Outcome.solved(9.5), :no_result, :unanswered))
+  expect scan.pending == Set.of([across_first, across_second])
+}
+
+test "a redo's attempts are set aside like any others" {
+  var scan = scan_to_redo()
+  scan.amend(Amendment { redo: [corner], skip: [corner] })
+  expect scan.is_finished() and scan.counts() == (0, 2)
+  scan.amend(Amendment { unskip: [corner], window: :set(0) })
+  expect scan.is_owed(across_first) and scan.counts() == (1, 1)
+}
+
+type Steering = play(Move) | skip(u8) | unskip(u8) | window(u8) | no_window | redo(u8)
 
 test "however it's steered, a scan loses nothing once its limits are lifted" (
   steps: List<Steering>,
@@ -307,6 +362,7 @@ test "however it's steered, a scan loses nothing once its limits are lifted" (
       :unskip(cell) => scan.amend(Amendment { unskip: [points[cell % 16]] })
       :window(width) => scan.amend(Amendment { window: :set(Tolerance(width % 12)) })
       :no_window => scan.amend(Amendment { window: :remove })
+      :redo(cell) => scan.redo(points[cell % 16])
     }
 
     for move in [Move.start, :answer(0)] { scan.play(move) }

@@ -111,6 +111,14 @@ test "an amendment reads back, wherever an awkward name is cut" {
   check_reads_back(with_seed_named("x".repeat(each(0..4)) + awkward.repeat(200)))
 }
 
+test "a redo reads back, and is only mentioned by an amendment that has one" {
+  redo: List<Point> = List.filled(each(0, 1, 20), Point(90, 0))
+  check_reads_back(Amendment { redo, window: :remove })
+
+  // Builds from before `--redo` refuse that field, even if it's empty.
+  expect io.read_text("scan/journal").contains("redo") == not redo.is_empty()
+}
+
 test "an amendment that's cut at any byte counts for nothing, and isn't part of the next" {
   scan_folder = new_scan()
   (start, before) = (scan_folder.read().size, scan_folder.read().scan)
