@@ -19,7 +19,7 @@ const in_progress: u8 = 3
 type Action =
   | init(folder: cli.File, Init)  // make a new folder for a scan
   | work(folder: cli.File, Work)  // run attempts until the scan is finished
-  | amend(folder: cli.File, Amend)  // add seeds to a scan, skip points or set an energy window
+  | amend(folder: cli.File, Amend)  // add seeds, skip or redo points, or set an energy window
   | status(folder: cli.File)  // show progress, and exit with 0 if it's finished or 3 if not
   | grid(folder: cli.File)  // print the energies as CSV
   | ancestry(folder: cli.File, Ancestry)  // print where the winning shapes came from, as CSV
@@ -39,11 +39,12 @@ data Amend {
   seeds: List<SeedOption>,   // another starting shape and its two angles
   skip: List<(Int, Int)>,    // set aside the attempts at this point
   unskip: List<(Int, Int)>,  // stop skipping this point
+  redo: List<(Int, Int)>,    // calculate this point again from its neighbors, for a lower energy
   window: Tolerance?,        // set aside attempts that start more than this above the lowest energy
   no_window: Bool,           // remove the window
 }
-  where seeds.size + skip.size + unskip.size > 0 or window is not none or no_window,
-    "amend needs --seed, --skip, --unskip, --window or --no-window",
+  where seeds.size + skip.size + unskip.size + redo.size > 0 or window is not none or no_window,
+    "amend needs --seed, --skip, --unskip, --redo, --window or --no-window",
     window is none or not no_window, "--window can't be used with --no-window",
     not Set.of(points(skip)).has_any(Set.of(points(unskip))),
     "--skip and --unskip name the same point"
@@ -84,6 +85,7 @@ Amend is cli.Cli {
   seeds as "--seed FILE ANGLE ANGLE"
   skip as "--skip ANGLE ANGLE"
   unskip as "--unskip ANGLE ANGLE"
+  redo as "--redo ANGLE ANGLE"
   window as "--window ENERGY"
 }
 
@@ -138,8 +140,8 @@ fn amend(scan_folder: ScanFolder, options: Amend) {
 
   var replica = Replica(scan_folder)
   layout = replica.replay.scan.plan.grid
-  (skip, unskip) = (points(options.skip), points(options.unskip))
-  for point in skip + unskip { check_on_grid(layout, point) }
+  (skip, unskip, redo) = (points(options.skip), points(options.unskip), points(options.redo))
+  for point in skip + unskip + redo { check_on_grid(layout, point) }
   (seeds, shapes) = read_seeds(layout, options.seeds)
   window: WindowChange = match options.window {
     some(width) => :set(width)
@@ -152,7 +154,7 @@ fn amend(scan_folder: ScanFolder, options: Amend) {
   first_new = replica.replay.scan.plan.seeds.size
   for index, shape in shapes { scan_folder.save_shape(:seed(first_new + index), shape) }
 
-  replica.record_amendment(edit turn, Amendment { seeds, skip, unskip, window })
+  replica.record_amendment(edit turn, Amendment { seeds, skip, unskip, window, redo })
   replica.end_turn(turn)
   print_lines([reports.summary(replica.replay.scan)])
 }

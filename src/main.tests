@@ -81,10 +81,30 @@ fn lingering() -> u8 {
   0
 }
 
+// A calculator that takes ten seconds, for a grid of 2 by 3. It may be given a corrected answer for
+// one point, as in `survey-180_120=-1.5`. Each shape is named for its run.
+fn survey(correction: Str) -> u8 {
+  run_folder: Path = "{Env.args()[0]}"
+  angles = io.read_text("{run_folder}/angles") catch _ { return 1 }
+  point = angles.trim().replace(" ", "_")
+  answers = "{correction} 0_0=-5 0_120=-4 0_-120=-3 180_0=-2 180_-120=-1 180_120=none"
+  answer = answers.words().filter_map(entry => entry.strip_prefix("{point}="))[0]
+  _ = tasks.sleep(10s)
+  {
+    io.save("{run_folder}/shape", "shape of {Env.args()[0]}", durable: false)
+    io.save("{run_folder}/energy", answer, durable: false)
+  } catch _ {
+    return 1
+  }
+
+  0
+}
+
 fn fake_calculator(name: Str) -> u8 {
   match name.cut('-') {
     ("flaky", some(letters)) => flaky(letters)
     ("picky", some(points)) => picky(points)
+    ("survey", correction) => survey(correction else "")
     ("trail", none) => trail()
     ("lingering", none) => lingering()
     ("slow", none) => {
@@ -857,6 +877,7 @@ table BadAmend    | options: Str                      | exit_code: Int | message
   same_point      | "--skip 0 180 --unskip 360 -180"  | 2              | "the same point"
   skip_off_grid   | "--seed low 0 0 --skip 0 10"      | 1              | "(0, 10) isn't on the grid"
   unskip_off_grid | "--skip 0 0 --unskip 0 10"        | 1              | "(0, 10) isn't on the grid"
+  redo_off_grid   | "--redo 0 0 --redo 0 10"          | 1              | "(0, 10) isn't on the grid"
   seed_off_grid   | "--window 1 --seed low 0 10"      | 1              | "(0, 10) isn't on the grid"
   missing_seed    | "--seed low 0 0 --seed gone 0 0"  | 1              | "no such file"
   empty_seed      | "--seed low 0 0 --seed empty 0 0" | 1              | "the shape is empty"
@@ -1029,5 +1050,146 @@ test "a worker that finishes as a seed is added either runs it or leaves it owed
       "work scan --calculator broken --max-breakdowns 1",
       reads: ["status scan"],
     )
+  })
+}
+
+// A finished scan, in which only (180, 120) has no energy.
+const survey_journal: List<Text> = [
+  `4837c74c 1 {"grid":{"first_step":180,"second_step":120},"tolerance":0.000010000,"seeds":[{"point":{"first":0,"second":0},"name":"start.shape","checksum":"46210dddc66714c3d8d226711510cf8421774214016c508c72a833a05370f6b5"}]}`,
+  `96741bdd 2 {"started":{"run":1,"attempt":{"point":{"first":0,"second":0},"source":{"seed":0}},"worker":"1"}}`,
+  `27bb6181 3 {"ended":{"run":1,"outcome":{"solved":-5.000000000},"shape_checksum":"3557404f8edebe9dcb1d831b2791065bc2a6ec0509be3ff802f698b8aeb9e83c"}}`,
+  `e102b728 4 {"started":{"run":2,"attempt":{"point":{"first":0,"second":120},"source":{"neighbor":{"first":0,"second":0}}},"worker":"1"}}`,
+  `75030984 5 {"ended":{"run":2,"outcome":{"solved":-4.000000000},"shape_checksum":"a275e6f2d18fdf41a167873308f9770e42a2b33d8b093f6e0589162728eb0b26"}}`,
+  `dae257f7 6 {"started":{"run":3,"attempt":{"point":{"first":0,"second":-120},"source":{"neighbor":{"first":0,"second":0}}},"worker":"1"}}`,
+  `840e53e6 7 {"ended":{"run":3,"outcome":{"solved":-3.000000000},"shape_checksum":"af077a4e1ec7d05931c4fc33345d43eaf819fe9d510d6fed0fc450cc6ad1362e"}}`,
+  `cfe6d613 8 {"started":{"run":4,"attempt":{"point":{"first":180,"second":0},"source":{"neighbor":{"first":0,"second":0}}},"worker":"1"}}`,
+  `5bb804fc 9 {"ended":{"run":4,"outcome":{"solved":-2.000000000},"shape_checksum":"ef62eb8b13eac2efd992816f1f72a53a36d205486f18e8e02b756327fbabee54"}}`,
+  `4246dc36 10 {"started":{"run":5,"attempt":{"point":{"first":0,"second":0},"source":{"neighbor":{"first":0,"second":120}}},"worker":"1"}}`,
+  `8402d91c 11 {"ended":{"run":5,"outcome":{"solved":-5.000000000}}}`,
+  `3a0a2c40 12 {"started":{"run":6,"attempt":{"point":{"first":0,"second":-120},"source":{"neighbor":{"first":0,"second":120}}},"worker":"1"}}`,
+  `62a6cbea 13 {"ended":{"run":6,"outcome":{"solved":-3.000000000}}}`,
+  `0c6ff022 14 {"started":{"run":7,"attempt":{"point":{"first":180,"second":120},"source":{"neighbor":{"first":0,"second":120}}},"worker":"1"}}`,
+  `b40a305d 15 {"ended":{"run":7,"outcome":"no_result"}}`,
+  `b00a83fa 16 {"started":{"run":8,"attempt":{"point":{"first":0,"second":0},"source":{"neighbor":{"first":0,"second":-120}}},"worker":"1"}}`,
+  `7a0e9fa2 17 {"ended":{"run":8,"outcome":{"solved":-5.000000000}}}`,
+  `75e71a20 18 {"started":{"run":9,"attempt":{"point":{"first":0,"second":120},"source":{"neighbor":{"first":0,"second":-120}}},"worker":"1"}}`,
+  `60945d6a 19 {"ended":{"run":9,"outcome":{"solved":-4.000000000}}}`,
+  `47f6db83 20 {"started":{"run":10,"attempt":{"point":{"first":180,"second":-120},"source":{"neighbor":{"first":0,"second":-120}}},"worker":"1"}}`,
+  `44e962c9 21 {"ended":{"run":10,"outcome":{"solved":-1.000000000},"shape_checksum":"53204e19cbd576759dd6953befb7182a6c5c23be297fb1cb8256d916b85cf984"}}`,
+  `7d138410 22 {"started":{"run":11,"attempt":{"point":{"first":0,"second":0},"source":{"neighbor":{"first":180,"second":0}}},"worker":"1"}}`,
+  `2ecb6a91 23 {"ended":{"run":11,"outcome":{"solved":-5.000000000}}}`,
+  `c785ea0f 24 {"started":{"run":12,"attempt":{"point":{"first":180,"second":120},"source":{"neighbor":{"first":180,"second":0}}},"worker":"1"}}`,
+  `66619291 25 {"ended":{"run":12,"outcome":"no_result"}}`,
+  `01ab0d5d 26 {"started":{"run":13,"attempt":{"point":{"first":180,"second":-120},"source":{"neighbor":{"first":180,"second":0}}},"worker":"1"}}`,
+  `9ba282a9 27 {"ended":{"run":13,"outcome":{"solved":-1.000000000}}}`,
+  `ece66246 28 {"started":{"run":14,"attempt":{"point":{"first":0,"second":-120},"source":{"neighbor":{"first":180,"second":-120}}},"worker":"1"}}`,
+  `ef28d991 29 {"ended":{"run":14,"outcome":{"solved":-3.000000000}}}`,
+  `b5a225f8 30 {"started":{"run":15,"attempt":{"point":{"first":180,"second":0},"source":{"neighbor":{"first":180,"second":-120}}},"worker":"1"}}`,
+  `06d56324 31 {"ended":{"run":15,"outcome":{"solved":-2.000000000}}}`,
+  `ab33f6ef 32 {"started":{"run":16,"attempt":{"point":{"first":180,"second":120},"source":{"neighbor":{"first":180,"second":-120}}},"worker":"1"}}`,
+  `c2ba616a 33 {"ended":{"run":16,"outcome":"no_result"}}`,
+]
+
+fn with_survey(scene: fn()) {
+  with_scan("--seed low 0 0 --step 180 --second-step 120", () => {
+    write_file("scan/journal", survey_journal.join("\n") + "\n")
+    write_file("scan/shapes/seed-0", "start\n")
+    for id in [1, 2, 3, 4, 10] { write_file("scan/shapes/run-{id}", "shape {id}\n") }
+    scene()
+  })
+}
+
+fn finish_survey(correction: Str) -> Text {
+  run_command("work scan --calculator survey-{correction}").stdout
+}
+
+fn survey_finished(points: Int, runs: Int) -> Text {
+  "finished: {points} of 6 points have an energy, after {runs} runs\n"
+}
+
+const survey_in_progress = "in progress: 5 of 6 points have an energy, with 0 running and"
+
+fn ancestors(angles: Str) -> List<Text> {
+  run_command("ancestry scan --at {angles}").stdout.lines()[1..].map(row => "{row.cut(',').0}")
+}
+
+test "a redo owes an attempt from each neighbor, and asking again doubles none" with scenarios {
+  with_survey(() => {
+    expect run_command("amend scan --redo 180 120") == printed(["{survey_in_progress} 3 owed"])
+    expect run_command("amend scan --redo -180 480") == printed(["{survey_in_progress} 3 owed"])
+    Exec.register("false", Script { code: 1 })
+    broken = run_command("work scan --calculator false")
+    expect broken.exit_code == 1 and broken.stdout == "" and broken.stderr.contains("breaking")
+    status = run_command("status scan")
+    expect status.exit_code == 3
+      and status.stdout.lines() == [
+        "{survey_in_progress} 3 owed",
+        "owed after 1 breakdown: (180, 120) from (0, 120)",
+        "owed after 1 breakdown: (180, 120) from (180, 0)",
+        "owed after 1 breakdown: (180, 120) from (180, -120)",
+      ]
+
+    expect run_command("amend scan --redo 0 120 --redo 0 0")
+      == printed(["{survey_in_progress} 8 owed"])
+  })
+}
+
+test "a redo is refused with the rest of its amendment, and obeys its window" with scenarios {
+  with_survey(() => {
+    expect run_command("amend scan --redo 180 120 --redo 90 0")
+      == failure("(90, 0) isn't on the grid")
+    expect run_command("status scan") == CommandResult { stdout: survey_finished(5, 16) }
+    expect run_command("amend scan --redo 180 120 --window 1")
+      == printed(["{survey_in_progress} 1 owed; 2 set aside"])
+  })
+}
+
+test "a redo before the work has begun adds nothing" with scenarios {
+  with_scan("--seed low 0 0 --step 180 --second-step 120", () => {
+    expect run_command("amend scan --redo 0 0 --redo 0 120")
+      == printed(["in progress: 0 of 6 points have an energy, with 0 running and 1 owed"])
+    expect finish_survey("") == survey_finished(5, 16)
+  })
+}
+
+test "a redo fills an empty cell, whose ancestry goes through a neighbor" with scenarios {
+  with_survey(() => {
+    expect run_command("amend scan --redo 180 120").exit_code == 0
+    expect finish_survey("180_120=-1.5") == survey_finished(6, 22)
+    expect ancestors("180 120") == ["run-17", "run-2", "run-1", "seed-0"]
+  })
+}
+
+test "a redo lowers a spike, and reopens its neighbors" with scenarios {
+  with_survey(() => {
+    expect run_command("amend scan --redo 0 -120").exit_code == 0
+    expect finish_survey("0_-120=-4.5") == survey_finished(5, 22)
+    expect run_command("grid scan").stdout.lines()[1] == "0,-4.500000000,-5.000000000,-4.000000000"
+    expect run_command("shape scan --at 0 -120").stdout == "shape of ./scan/runs/17"
+  })
+}
+
+test "a redo that finds no energy, or only a higher one, changes no result" with scenarios {
+  (angles, correction) = each(("180 120", ""), ("0 -120", "0_-120=none"), ("0 -120", "0_-120=-2.5"))
+  with_survey(() => {
+    reports = ["grid scan", "ancestry scan", "shape scan --at 0 -120"]
+    before = reports.map(report => run_command(report).stdout)
+    expect run_command("amend scan --redo {angles}").exit_code == 0
+    expect reports.map(report => run_command(report).stdout) == before
+    expect finish_survey(correction) == survey_finished(5, 19)
+    expect reports.map(report => run_command(report).stdout) == before
+  })
+}
+
+test "an attempt that's running at a redo is made once more" with scenarios {
+  with_survey(() => {
+    expect run_command("amend scan --redo 180 120").exit_code == 0
+    workers = List.filled_by(2, _ => start_command("work scan --calculator survey"))
+    wait(1s)
+    expect run_command("amend scan --redo 180 120")
+      == printed(["in progress: 5 of 6 points have an energy, with 2 running and 3 owed"])
+    for running in workers {
+      expect running.wait_for_exit(10m) == 0 and running.stdout() == survey_finished(5, 21)
+    }
   })
 }
