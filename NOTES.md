@@ -21,7 +21,7 @@
 - A step is a whole number of degrees that divides 360, up to 180. The grid's angles are its multiples, and are shown from above -180 up to 180. Any spelling is accepted, so 270 is -90.
 - `init` makes a new folder, and refuses one that exists, a seed that's off the grid and an empty seed. The grid and the tolerance can't be changed afterward, and a seed can't be removed. A worker that starts before `init` fails, so that a mistyped folder is noticed.
 - Energies are rounded to nine decimal places, and a tie goes to the even one. One beyond ±4,000,000,000, or an empty shape, is a breakdown.
-- Of two equal results, the earlier keeps the point, unless the point was redone between the starts of their runs. Then the one that started after the redo takes it, and reopens nothing. An improvement of exactly the tolerance reopens nothing.
+- Of two equal results, the earlier keeps the point, except that a run that began after the point's latest redo takes it from one that began before. That reopens nothing. An improvement of exactly the tolerance reopens nothing.
 - A result that's lower, but within the tolerance, is recorded with its shape. So a point always has the lowest energy that was reported for it.
 - Small improvements don't add up: each is measured from the point's recorded energy, and not from the one that last reopened its neighbors.
 - If a point improves twice before a neighbor has been tried from it, that's one attempt, from the later shape.

@@ -1181,6 +1181,19 @@ test "a redo that finds no energy, or only a higher one, changes no result" with
   })
 }
 
+test "a redo that finds the same energy gives the point its shape and parent" with scenarios {
+  with_survey(() => {
+    grid_before = run_command("grid scan")
+    expect run_command("amend scan --redo 0 0").exit_code == 0
+    expect finish_survey("") == survey_finished(5, 19) and run_command("grid scan") == grid_before
+    expect ancestors("0 0") == ["run-17", "run-2", "run-1", "seed-0"]
+    expect run_command("shape scan --at 0 0").stdout == "shape of ./scan/runs/17"
+
+    write_file("scan/shapes/run-17", "changed")
+    expect is_refusal(run_command("shape scan --at 0 0"), "scan/shapes/run-17")
+  })
+}
+
 test "an attempt that's running at a redo is made once more" with scenarios {
   with_survey(() => {
     expect run_command("amend scan --redo 180 120").exit_code == 0

@@ -76,6 +76,8 @@ pub type Scan {
   pub readonly breakdowns: Map<Attempt, List<RunId>> = Map(),
   pub readonly skipped: Set<Point> = Set(),
   pub readonly window: Tolerance? = none,
+  // The last run that had begun, anywhere, at each point's latest redo.
+  pub readonly redone_after: Map<Point, RunId> = Map(),
   // This lets a claim say that there has been no amendment.
   pub readonly amendment_count: Int = 0,
   lowest: Win? = none,
@@ -112,11 +114,14 @@ pub type Scan {
   claim every method {
     every id, win in old @wins { @wins.get(id) == win }
   }
-  // Only an amendment changes the seeds or the limits. Until one, a finished scan stays finished,
-  // with the same results.
+  // Only an amendment changes the seeds or the limits, or redoes a point. Until one, a finished
+  // scan stays finished, with the same results.
   claim every method {
     if @amendment_count == old @amendment_count {
-      @plan == old @plan and @skipped == old @skipped and @window == old @window
+      @plan == old @plan
+        and @skipped == old @skipped
+        and @window == old @window
+        and @redone_after == old @redone_after
     } else {
       @amendment_count > old @amendment_count
     }
@@ -187,7 +192,9 @@ pub fn Scan.new(take plan: Plan) -> Scan {
     result.best.is_empty() and result.wins.is_empty() and result.running.is_empty()
   }
 
-  claim if succeeds { result.skipped.is_empty() and result.window is none }
+  claim if succeeds {
+    result.skipped.is_empty() and result.window is none and result.redone_after.is_empty()
+  }
 
   claim if succeeds {
     every attempt: Attempt {
@@ -241,6 +248,13 @@ pub fn Scan.amend(edit self, amendment: Amendment) {
     }
   }
 
+  claim if succeeds {
+    every point: Point {
+      @redone_after.get(point)
+        == if amendment.redo.has(point) { some(@run_count) } else { (old @redone_after).get(point) }
+    }
+  }
+
   // No attempt is lost. The only new ones are those of the new seeds, and those at a point that's
   // redone, from each of its neighbors that has an energy.
   claim every attempt: Attempt {
@@ -269,7 +283,11 @@ pub fn Scan.amend(edit self, amendment: Amendment) {
   first_new = @plan.seeds.size
   @plan.seeds.extend(amendment.seeds)
   owe_seeds(edit @pending, @plan.seeds, first_new)
-  for point in amendment.redo { owe_from_neighbors(edit @pending, @plan.grid, @best, point) }
+  for point in amendment.redo {
+    owe_from_neighbors(edit @pending, @plan.grid, @best, point)
+    @redone_after[point] = @run_count
+  }
+
   @skipped.extend(amendment.skip)
   for point in amendment.unskip { @skipped.swap_remove(point) }
   match amendment.window {
@@ -434,10 +452,12 @@ spec fn Scan.starts_from_best(self, run: Run) -> Bool {
   }
 }
 
-// On a tie, the earlier result stays.
-pub fn Scan.is_new_best(self, point: Point, found: Energy) -> Bool {
-  win = @best.get(point) else return true
-  found < win.energy
+// On a tie, the earlier result stays, unless it's from before a redo and this run is from after.
+// Not even a redo lets in a higher one, since a recorded energy never rises.
+pub fn Scan.is_new_best(self, run: Run, found: Energy) -> Bool {
+  win = @best.get(run.attempt.point) else return true
+  if found != win.energy { return found < win.energy }
+  @redone_after.get(run.attempt.point) is some(last_old) and win.run <= last_old < run.id
 }
 
 // `checksum` is that of the run's shape, and is only needed if its result is a new best.
@@ -458,7 +478,8 @@ pub fn Scan.end_run(edit self, id: RunId, outcome: Outcome, checksum: Checksum? 
     }
   }
 
-  // A result replaces its own point's best if it's lower, and nothing else does.
+  // A result replaces its own point's best if it's lower, or if it's equal and a redo came between
+  // their runs. Nothing else does.
   claim if (old @running).get(id) is some(run) {
     every point: Point {
       @best.get(point) == (old self).best_after(run, outcome, checksum, point)
@@ -489,12 +510,12 @@ pub fn Scan.end_run(edit self, id: RunId, outcome: Outcome, checksum: Checksum? 
   run = @running.get(id) else fail Refusal.not_running
   (attempt, parent) = (run.attempt, run.start)
   match outcome {
-    :solved(found) => if @is_new_best(attempt.point, found) {
+    :solved(found) => if @is_new_best(run, found) {
       if @reopens(attempt.point, found) { owe_neighbors(edit @pending, @plan.grid, attempt.point) }
       win = Win { run: id, point: attempt.point, energy: found, parent, checksum }
       @best[win.point] = win
       @wins[id] = win
-      if @lowest is none or (@lowest is some(low) and found < low.energy) { @lowest = win }
+      if @lowest is none or (@lowest is some(low) and found <= low.energy) { @lowest = win }
     }
     :no_result => {}
     :unanswered => {
@@ -553,7 +574,13 @@ spec fn Scan.best_after(
 ) -> Win? {
   was = @best.get(point)
   :solved(found) = outcome else return was
-  if point != run.attempt.point or (was is some(win) and win.energy <= found) { return was }
+  if point != run.attempt.point { return was }
+  if was is some(win) {
+    is_redone =
+      @redone_after.get(point) is some(last_old) and last_old >= win.run and run.id > last_old
+    if win.energy < found or (win.energy == found and not is_redone) { return was }
+  }
+
   Win { run: run.id, point, energy: found, parent: run.start, checksum }
 }
 

@@ -348,6 +348,39 @@ test "a redo's attempts are set aside like any others" {
   expect scan.is_owed(across_first) and scan.counts() == (1, 1)
 }
 
+table NewAnswer    | found: Energy | is_recorded: Bool | reopened: Int {
+  higher           | 10.000000001  | false             | 0
+  tie              | 10            | true              | 0
+  at_tolerance     | 9             | true              | 0
+  beyond_tolerance | 8.999999999   | true              | 4
+}
+
+test "the first of a redo's lowest answers takes the point, unless its energy would rise" {
+  answer = each(NewAnswer.all)
+  var scan = scan_to_redo()
+  was = copy scan.best[corner]
+  scan.redo(corner)
+  (first, second) = (scan.begin(across_first), scan.begin(across_second))
+  for id in [second, first] { scan.end_run(id, :solved(answer.found)) }
+  new = Win { run: second, point: corner, energy: answer.found, parent: :run(3), checksum: none }
+  expect scan.best[corner] == if answer.is_recorded { new } else { was }
+  expect scan.reopened().size == answer.reopened
+}
+
+test "a run from before a redo still counts, but loses a tie with one from after" {
+  var scan = scan_to_redo()
+  scan.redo(corner)
+  early = scan.begin(across_first)
+  scan.redo(corner)
+  late = scan.begin(across_second)
+  (found, winner) = each((Energy(4), early), (Energy(5), late))
+  for id in each([early, late], [late, early]) {
+    scan.end_run(id, :solved(if id == early { found } else { 5 }))
+  }
+
+  expect scan.best[corner].run == winner
+}
+
 type Steering = play(Move) | skip(u8) | unskip(u8) | window(u8) | no_window | redo(u8)
 
 test "however it's steered, a scan loses nothing once its limits are lifted" (

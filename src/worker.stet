@@ -165,7 +165,7 @@ fn Worker.report(edit self, run: Run, answer: Answer) {
   claim before Replica.record(replica, _, event) {
     event is :ended(ended) and ended.run == run.id and match answer {
       :solved(found, shape) => ended.outcome == :solved(found)
-        and (not replica.replay.scan.is_new_best(run.attempt.point, found)
+        and (not replica.replay.scan.is_new_best(run, found)
           or any ScanFolder.save_shape(_, id, saved) returned _ {
             id == :run(run.id) and saved == shape
           })
@@ -177,7 +177,7 @@ fn Worker.report(edit self, run: Run, answer: Answer) {
   // A winning shape is recorded with its own checksum, unless the scan is an older one.
   claim before Replica.record(replica, _, event) {
     if answer is :solved(found, shape)
-        and replica.replay.scan.is_new_best(run.attempt.point, found)
+        and replica.replay.scan.is_new_best(run, found)
         and any seed in replica.replay.scan.plan.seeds { seed.checksum is not none } {
       event is :ended(ended) and ended.shape_checksum == folder.checksum_of(shape)
     }
@@ -194,7 +194,7 @@ fn Worker.report(edit self, run: Run, answer: Answer) {
   outcome: Outcome = match answer {
     :solved(found, shape) => {
       // The shape comes first, so that the journal never names one that a crash has lost.
-      if @replica.replay.scan.is_new_best(run.attempt.point, found) {
+      if @replica.replay.scan.is_new_best(run, found) {
         @scan_folder.save_shape(:run(run.id), shape)
         if @replica.replay.scan.plan.has_checksums() { shape_checksum = folder.checksum_of(shape) }
       }
