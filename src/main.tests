@@ -1206,3 +1206,23 @@ test "an attempt that's running at a redo is made once more" with scenarios {
     }
   })
 }
+
+test "whatever fails, a redo takes effect with the rest of its amendment or not at all"
+    with scenarios {
+  with_survey(() => {
+    check_all_or_nothing(
+      "amend scan --redo 180 120 --redo 0 120 --redo 0 0 --skip 0 0 --window 1",
+      reads: ["status scan"],
+      ignored_files: ["scan/journal"],
+    )
+  })
+}
+
+test "two redos at once take effect one after the other" with scenarios {
+  with_survey(() => {
+    check_concurrent(
+      "amend scan --redo 180 120 --skip 0 0 --window 1",
+      "amend scan --redo 180 120 --redo 0 0",
+    )
+  })
+}

@@ -40,7 +40,8 @@ def events():
             continue
         solved.add(point)
         owed.extend((other, '{"neighbor":%s}' % point_json(point)) for other in neighbors(point))
-        if run > run_count - 5 * LEFT_TO_DO:  # Only the latest shapes will be needed.
+        # Only the latest shapes will be needed, and those around the seed.
+        if run <= 5 or run > run_count - 5 * LEFT_TO_DO:
             Path(f"scan/shapes/run-{run}").write_text("-1")
 
 
@@ -70,3 +71,8 @@ summary = summary.replace("401 runs", "402 runs; 1 set aside")
 assert output("work", "scan", "--calculator", "./flat") == summary
 limits = "window: 0.000000000\n" + "".join(f"skipped: {point}\n" for point in skipped)
 assert output("status", "scan") == summary + limits
+
+# As many are redone, along with one that isn't skipped, and so is worked on.
+redos = [word for point in [*skipped, (0, 0)] for word in ["--redo", *map(str, point)]]
+assert output("amend", "scan", *redos).endswith(" 4 owed; 144001 set aside\n")
+assert output("work", "scan", "--calculator", "./flat").endswith("406 runs; 144001 set aside\n")

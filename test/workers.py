@@ -43,12 +43,14 @@ class Amendment:
     skip: list = field(default_factory=list)
     unskip: list = field(default_factory=list)
     window: Decimal = None  # An infinite one stands for --no-window.
+    redo: list = field(default_factory=list)
 
     def options(self):
         for index, (shape, point) in enumerate(self.seeds):
             Path(f"late-{index}").write_text(shape)
             yield from ["--seed", f"late-{index}", *point]
-        for option, points in [("--skip", self.skip), ("--unskip", self.unskip)]:
+        for option, points in [("--skip", self.skip), ("--unskip", self.unskip),
+                               ("--redo", self.redo)]:
             for point in points:
                 yield from [option, *point]
         if self.window is not None:
@@ -128,9 +130,10 @@ class Model:
     def __init__(self, scan):
         self.scan = scan
         self.pending, self.skipped, self.window, self.seed_count = set(), set(), Decimal("inf"), 0
+        self.running, self.lowest, self.winners, self.parents = {}, {}, {}, {}
+        self.outdated = set()  # The runs that began before their point was redone.
         self.amend(Amendment(scan.seeds))
         amendments = list(scan.amendments)
-        self.running, self.lowest, self.winners, self.parents = {}, {}, {}, {}
         self.seen = Counter()
         for kind, event in scan.events():
             if kind == "started":
@@ -151,6 +154,12 @@ class Model:
         self.skipped -= {on_circle(*point) for point in amendment.unskip}
         if amendment.window is not None:
             self.window = amendment.window
+        for point in {on_circle(*point) for point in amendment.redo}:
+            self.pending |= {(point, neighbor) for neighbor in self.scan.neighbors(point)
+                             if neighbor in self.lowest}
+            self.outdated |= {f"run-{run}" for run, (at, _) in self.running.items() if at == point}
+            if point in self.winners:
+                self.outdated.add(self.winners[point])
 
     def is_set_aside(self, point, origin):
         is_seed = isinstance(origin, str)
@@ -184,7 +193,10 @@ class Model:
             return
 
         found, was = Decimal(answer), self.lowest.get(point, Decimal("inf"))
-        if found < was:
+        is_renewed = (found == was and self.winners[point] in self.outdated
+                      and f"run-{run}" not in self.outdated)
+        self.seen["renewed"] += is_renewed
+        if found < was or is_renewed:
             self.lowest[point], self.winners[point] = found, f"run-{run}"
             self.seen["beaten"] += was.is_finite()
         if was - found > self.scan.tolerance:
@@ -261,3 +273,20 @@ amendments = [
 steered = run_and_check(
     Scan("steered", (30, 30), Decimal("0.01"), [(straight, (180, 180))], unreliable, amendments))
 assert {point in steered.skipped for point, _ in steered.pending} == {True, False}, steered.pending
+
+# Every point is redone several times as the work goes on, and once more when it's finished.
+scan = Scan("redone", (60, 60), Decimal("0.01"), [(straight, (180, 180))], unreliable)
+everywhere = sorted(scan.points())
+scan.amendments = [
+    Amendment(redo=everywhere),
+    Amendment(redo=everywhere, skip=[(0, 0)], window=Decimal(2)),
+    Amendment(redo=everywhere * 2, seeds=[(twisted, (60, 60))]),
+    Amendment(redo=everywhere, window=Decimal("inf")),
+]
+run_and_check(scan)
+scan.amendments.append(Amendment(redo=everywhere))
+output("amend", scan.folder, *scan.amendments[-1].options())
+output("work", scan.folder, "--calculator", unreliable, "--max-breakdowns", 1000)
+redone = Model(scan)
+check_reports(scan, redone)
+assert redone.seen["renewed"], redone.seen
