@@ -49,3 +49,50 @@ README.md or NOTES.md names each of these gaps, so they aren't counted as bugs. 
 - The 360 by 360 grid. With 288,000 attempts waiting, a run took 28 ms with an instant calculator, which is small beside a real calculation.
 
 Not tried: several machines or users, real power cuts, and older builds.
+
+## 2027-01-07, second review, at ef17f3e
+
+This one looked where the first didn't. It found one small bug, which loses no recorded result and isn't silent. The code hasn't changed since the first review, so that one's bug is still open.
+
+### Bug: an energy with a four-digit exponent is refused or accepted, depending on its last digits
+
+A calculator prints every energy in one format, with an exponent of four digits, as Fortran's `ES23.14E4` asks for.
+
+    cat > calc <<'END'
+    #!/bin/sh
+    cd "$1"; cp start shape
+    if [ "$(cat angles)" = "180 180" ]; then echo -1.57251234567000E+0002
+    else echo -1.57251234567891E+0002; fi > energy
+    END
+    chmod +x calc; echo shape > seed
+
+    anglescan init scan --seed seed 0 0 --step 180
+    anglescan work scan --calculator ./calc
+    anglescan grid scan
+
+**The right answer** is a finished scan, with -157.251234567 at (180, 180). README.md asks for "one number", and NOTES.md only refuses one beyond ±4,000,000,000. This one is in range, and is written just like the other three, which are accepted.
+
+**The program** records -157.251234568 at the other three points. At (180, 180) it says that `-1.57251234567000E+0002` "isn't an energy", gives up and exits with 1. The cell stays empty, and a new worker does the same. It refuses such a number whenever its value needs no rounding, as with `-1.5725E+0002` and `0.00000000000000E+0000`. Three digits, as in `-1.5725E+002`, are fine. In the format above that's about one energy in a thousand, so a calculator can pass a trial and then hold up a long scan.
+
+### For the owner to decide
+
+README.md or NOTES.md names each of these gaps, at least in part, and the first review didn't list them. Each was tried.
+
+1. **A worker that's suspended in its turn holds up every command,** even `status`, until it's resumed or killed. They say that they're waiting for the lock, but not who has it. With an instant calculator, 11 of 40 suspensions came in a turn. With a real one it would be rare.
+2. **`--timeout` does nothing while its worker is suspended.** A 3-second calculator ran to its end under `--timeout 1s`, and its answer was recorded once the worker was resumed. A second worker waited meanwhile. NOTES.md says that a suspended worker keeps its claim, but not that its time limit lapses.
+3. **One damaged line costs all the work after it.** With one byte changed in line 10, a finished scan's grid couldn't be printed. NOTES.md's remedy took it from 144 energies back to 4.
+4. **An older build loses its finished calculation at an amendment, and calls the journal damaged.** The amendment stands, but the remedy for damage would undo it, and the message doesn't tell the two apart.
+5. **A good answer is thrown away if the calculator leaves any process behind,** even one that never touches the run's folder. A wrapper that starts a shared helper would break down every time. The message is clear.
+6. **A narrow window can finish far from the lowest energy.** On the demo, `--window 1` finished with 5 points and a lowest energy of 1.4, where the whole scan finds -1.84. It does say that 16 attempts are set aside.
+
+### Tried, with nothing wrong
+
+- Five older builds (f565b16, 90c9f86, f9ab148, bf4473e and 8c3b935). Each shared a scan with this one, and either followed each of five amendments or refused it and left the journal alone.
+- About 2,500 single faults in the built `amend` and `work`, injected by `strace` at their file calls: errors, SIGKILL and SIGTERM. Each amendment was whole or absent, and a new worker always finished the scan.
+- Systems without `openat2`, `statx`, `pidfd_open` or `renameat2`'s flags, where it works, and without `flock` or `fsync`, where it refuses. Those were injected too.
+- A cluster's surroundings: limits on memory, stack, open files and file size, closed or full standard streams, blocked signals, an ignored SIGCHLD, a setgid folder and a default ACL. The calculator gets the worker's environment and limits.
+- Six signals to a worker's whole process group, Ctrl-C's signal during a large `amend` or a wait for the lock, and the program's file deleted while it runs.
+- 128 workers on 5,184 seeds, half of them from one `amend`, each answering a randomly spelled energy. The grid matched exact rounding, apart from the bug above. On the largest scan, 24 workers that started at once were all at work in 10 seconds.
+- Each of 36 winning shapes deleted in turn from an unfinished scan, with no copy in `runs/`. Ten stopped the worker, and `--redo` or `--skip` at that point got each going again, which README.md doesn't mention.
+
+Not tried: several machines or users, a real network file system, and real power cuts.
