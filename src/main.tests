@@ -100,12 +100,29 @@ fn survey(correction: Str) -> u8 {
   0
 }
 
+// A calculator whose shapes are an energy and a number of seconds. It answers that energy after
+// that long, and takes two seconds more to exit, even if it couldn't write.
+fn sleeper() -> u8 {
+  run_folder: Path = "{Env.args()[0]}"
+  start = io.read_text("{run_folder}/start") catch _ { return 1 }
+  (answer, seconds) = start.cut(' ')
+  _ = tasks.sleep(1s * (seconds?.to_int() else panic("each seed has its seconds")))
+  {
+    io.save("{run_folder}/energy", answer, durable: false)
+    io.save("{run_folder}/shape", "{answer} 0", durable: false)
+  } catch _ {}
+
+  _ = tasks.sleep(2s)
+  0
+}
+
 fn fake_calculator(name: Str) -> u8 {
   match name.cut('-') {
     ("flaky", some(letters)) => flaky(letters)
     ("picky", some(points)) => picky(points)
     ("survey", correction) => survey(correction else "")
     ("trail", none) => trail()
+    ("sleeper", none) => sleeper()
     ("lingering", none) => lingering()
     ("slow", none) => {
       _ = tasks.sleep(24h)
@@ -122,15 +139,20 @@ fn hold_lock() -> u8 {
   0
 }
 
+fn other_program(name: Str) -> u8 {
+  match name {
+    "lock" => return hold_lock()
+    "rm" => io.remove_tree("{Env.args()[0]}") catch _ { return 1 }
+    "mv" => io.rename("{Env.args()[0]}", "{Env.args()[1]}") catch _ { return 1 }
+    else => return fake_calculator(name)
+  }
+
+  0
+}
+
 fn with_tool(scene: fn()) {
   files: [(Str, [u8])] = [("high", "-1"), ("low", "-2"), ("hopeless", "none"), ("empty", "")]
-  scenarios.run(
-    main,
-    autostart: false,
-    files: files,
-    other_programs: name => if name == "lock" { hold_lock() } else { fake_calculator(name) },
-    scene,
-  )
+  scenarios.run(main, autostart: false, files: files, other_programs: other_program, scene)
 }
 
 fn with_scan(options: Str, scene: fn()) {
@@ -1224,5 +1246,52 @@ test "two redos at once take effect one after the other" with scenarios {
       "amend scan --redo 180 120 --skip 0 0 --window 1",
       "amend scan --redo 180 120 --redo 0 0",
     )
+  })
+}
+
+table Riddance | program: Str | arguments: Str {
+  remove       | "rm"         | "scan"
+  move_aside   | "mv"         | "scan aside"
+}
+
+fn Riddance.apply(self) {
+  expect run_command(@arguments, program: @program) == CommandResult {}
+}
+
+const scan_is_gone = "anglescan: the scan in scan is gone or replaced\n"
+
+test "a scan that's begun again doesn't take the old calculator's answer" with scenarios {
+  with_tool(() => {
+    write_file("wrong", "-99 2")
+    write_file("right", "-1 0")
+    expect run_command("init scan --seed wrong 0 0 --step 180") == CommandResult {}
+    outdated = start_command("work scan --calculator sleeper")
+    wait(1s)
+    each(Riddance.all).apply()
+    expect run_command("init scan --seed right 180 180 --step 180") == CommandResult {}
+    expect run_command("work scan --calculator sleeper").stdout
+      == "finished: 4 of 4 points have an energy, after 9 runs\n"
+    expect run_command("grid scan").stdout.count(",-1.000000000") == 4
+    expect run_command("shape scan --at 180 180").stdout == "-1 0"
+    expect outdated.exit_code() == 1 and outdated.stderr() == scan_is_gone
+  })
+}
+
+test "neither a busy worker nor an idle one carries on in a scan that's just like theirs"
+    with scenarios {
+  with_tool(() => {
+    write_file("seed", "-1 6")
+    init_command = "init scan --seed seed 0 0 --step 180"
+    expect run_command(init_command) == CommandResult {}
+    workers = List.filled_by(2, _ => start_command("work scan --calculator sleeper"))
+    wait(3s)
+    each(Riddance.all).apply()
+    expect run_command(init_command) == CommandResult {}
+    for outdated in workers {
+      expect outdated.wait_for_exit(10m) == 1 and outdated.stderr() == scan_is_gone
+    }
+
+    expect run_command("status scan").stdout
+      == "in progress: 0 of 4 points have an energy, with 0 running and 1 owed\n"
   })
 }
