@@ -16,10 +16,12 @@
 10. An amendment, with its redos, takes effect whole or not at all, even if it's killed or the power fails. It changes no recorded energy, shape or ancestry, and stops no run.
 11. An older build never ignores or undoes an amendment.
 12. A redo leaves exactly one attempt waiting from each neighbor that has an energy, and makes no other.
+13. Every recorded answer comes from that run's own calculator, in that same scan. A worker whose scan is gone or replaced records nothing more, even if the new scan has the same plan.
 
 ## Other rules
 - A step is a whole number of degrees that divides 360, up to 180. The grid's angles are its multiples, and are shown from above -180 up to 180. Any spelling is accepted, so 270 is -90.
 - `init` makes a new folder, and refuses one that exists, a seed that's off the grid and an empty seed. The grid and the tolerance can't be changed afterward, and a seed can't be removed. A worker that starts before `init` fails, so that a mistyped folder is noticed.
+- A scan is the folder that its path led to when the command began. So a copy that's put in its place is another scan, but a journal that's restored within the folder isn't. `amend` stops as a worker does if its scan is gone or replaced. A calculator that's running isn't stopped for that.
 - Energies are rounded to nine decimal places, and a tie goes to the even one. One beyond ±4,000,000,000, or an empty shape, is a breakdown.
 - Of two equal results, the earlier keeps the point, except that a run that began after the point's latest redo takes it from one that began before. That reopens nothing. An improvement of exactly the tolerance reopens nothing.
 - A result that's lower, but within the tolerance, is recorded with its shape. So a point always has the lowest energy that was reported for it.
@@ -39,7 +41,7 @@
 - `status` shows a dead worker's run as running until another worker notices it. A suspended worker keeps its claim, and one that's suspended in its turn at the journal holds up the rest.
 - A calculator that's stopped gets SIGTERM, and SIGKILL five seconds later. One that leaves a process running for five seconds after it exits has broken down.
 - A run that has been ended doesn't count as running. So if the `stet-exec` process that watches a calculator is itself killed with SIGKILL, what the calculator started may outlive the scan. Its answer is never used.
-- A run that times out or is stopped has no answer, whatever it has written, and a run's folder is emptied before it starts.
+- A run that times out or is stopped has no answer, whatever it has written, and a run's folder is new and empty when it starts.
 - A worker that gets SIGTERM, SIGINT or SIGHUP after it has seen its calculator finish still records the answer. It has 15 seconds for that, which a second SIGINT cuts short.
 - A bad last line in the journal is taken for a crash's, and its work is done again. Any other damage stops every command, and names its line. That includes a bad line with even one byte after it, and an end that's plainly several lines run together or is over 256 bytes, with or without a line break. To go on, stop the workers, and delete that line and all after it.
 - More than one bad line is damage even after a power cut, since it can't be told from losing results that were saved. So on a file system that shows old bytes after a crash, a scan may stop until the rubbish is deleted.

@@ -24,12 +24,6 @@ pub fn Calculator.run(self, folder: Path, start: [u8], point: Point, held: io.Fi
     }
   }
 
-  // The calculator only starts once whatever was in its folder is gone.
-  claim before exec.run { io.remove_tree(path: folder) returned _ }
-
-  // A journal that was restored from a backup gives out numbers again, so there may be old answers.
-  io.remove_tree(folder, durable: false)
-  io.make_folders(folder, durable: false)
   io.save("{folder}/start", start, durable: false)
   io.save("{folder}/angles", "{point.first} {point.second}\n", durable: false)
   io.save("{folder}/log", "", durable: false)  // If exec made it, colleagues couldn't read it.

@@ -3,7 +3,10 @@
 //     journal     the plan, and all that has happened since
 //     shapes/     the seeds, and each shape that was ever a point's best
 //     claims/N    a file that's locked for as long as run N is alive
-//     runs/N/     where run N's calculator works
+//     runs/N-X/   where run N's calculator works. X is random.
+//
+// At any moment, the scan may be taken away and another put at its path. So whatever is to be
+// changed is opened first, and is only used if the scan is then found to be still in its place.
 import codec
 import error
 import file_trees
@@ -13,22 +16,21 @@ import system
 import ./journal { Replay }
 import ./scan { Checksum, Plan, RunId, Scan, ShapeId }
 
-pub data ScanFolder { top: Path }
+// `original` is what `top` led to at first. While it's open, no other folder can get its inode.
+pub type ScanFolder { top: Path, original: io.Folder }
 
-pub fn ScanFolder.journal_file(self) -> Path { "{@top}/journal" }
+fn ScanFolder.journal_file(self) -> Path { "{@top}/journal" }
 
-pub fn ScanFolder.run_folder(self, id: RunId) -> Path { "{@top}/runs/{id}" }
+fn ScanFolder.run_folder(self, name: Str) -> Path { "{@top}/runs/{name}" }
 
 fn ScanFolder.shape_file(self, shape: ShapeId) -> Path { "{@top}/shapes/{shape.label()}" }
 
-fn ScanFolder.claim_file(self, id: RunId) -> Path { "{@top}/claims/{id}" }
-
 // The folder appears whole or not at all, so no worker can see half of it.
-pub fn ScanFolder.create(self, plan: Plan, seed_shapes: [List<u8>]) {
+pub fn create(top: Path, plan: Plan, seed_shapes: [List<u8>]) {
   require seed_shapes.size == plan.seeds.size
 
   options = system.TreeOptions { max_total_bytes: system.no_limit, mode: 0o666 }
-  file_trees.save_tree_with(@top, options, (edit tree) => {
+  file_trees.save_tree_with(top, options, (edit tree) => {
     for name in ["shapes", "claims", "runs"] { tree.add_folder(name) }
     tree.add_file("journal", add => add(journal.first_line(plan)))
     for index, shape in seed_shapes {
@@ -37,12 +39,59 @@ pub fn ScanFolder.create(self, plan: Plan, seed_shapes: [List<u8>]) {
   })
 }
 
-// Reads the journal as it is between two workers' turns.
-pub fn ScanFolder.read(self) -> Replay {
-  file = io.open(@journal_file()) catch io.Error { reason: :missing, .. } {
-    fail error.other("there's no scan in {@top.display()}")
+pub fn ScanFolder.open(top: Path) -> ScanFolder {
+  no_scan = error.other("there's no scan in {top.display()}")
+  original = io.Folder.open_to_edit(top) catch io.Error { reason: :missing, .. } { fail no_scan }
+  if not original.exists("journal") { fail no_scan }
+  ScanFolder { top, original }
+}
+
+// Once a scan has been taken away, almost any step can fail. The failure then gives the real cause.
+pub fn with_open<E>(top: Path, act: fn(ScanFolder) fails E) {
+  scan_folder = ScanFolder.open(top)
+  act(scan_folder) catch e {
+    scan_folder.check_in_place()
+    fail e
+  }
+}
+
+// The journal is looked for too, since a path such as `.` still leads to a folder that's removed.
+fn ScanFolder.check_in_place(self) {
+  is_in_place = io.stat(@top) is some(found)
+    and @original.stat() is some(original)
+    and found.is_same_file(original)
+    and @original.exists("journal")
+  if not is_in_place {
+    fail error.other("the scan in {@top.display()} is gone or replaced")
+  }
+}
+
+// This goes by the path, since `original` wouldn't follow a link, even one within the scan.
+fn ScanFolder.subfolder(self, name: Str) -> io.Folder {
+  claim if succeeds {
+    after io.Folder.open_to_edit returned _ { ScanFolder.check_in_place returned _ }
   }
 
+  opened = io.Folder.open_to_edit("{@top}/{name}")
+  @check_in_place()
+  opened
+}
+
+// Waits until nobody else is reading or writing the journal, and then keeps them out.
+pub fn ScanFolder.lock_journal(self, take since: io.Bookmark?) -> io.Appender {
+  claim if succeeds {
+    after io.open_appender returned _ { ScanFolder.check_in_place returned _ }
+  }
+
+  @check_in_place()  // Otherwise this could wait for another scan's journal, or make an empty one.
+  log = io.open_appender(@journal_file(), since)
+  @check_in_place()
+  log
+}
+
+// Reads the journal as it is between two workers' turns.
+pub fn ScanFolder.read(self) -> Replay {
+  file = io.open(@journal_file())
   file.lock(shared: true)
   contents = file.read_all()
   file.unlock()
@@ -63,6 +112,7 @@ pub fn ScanFolder.read_shape(self, state: Scan, shape: ShapeId) -> List<u8> {
 
   file = @shape_file(shape)
   contents = io.read(file)
+  @check_in_place()
   has_changed = state.saved_checksum(shape) is some(saved) and checksum_of(contents) != saved
   if contents.is_empty() or has_changed {
     fail error.other("{file.display()} is damaged, and isn't the shape that was saved")
@@ -72,13 +122,29 @@ pub fn ScanFolder.read_shape(self, state: Scan, shape: ShapeId) -> List<u8> {
 }
 
 pub fn ScanFolder.save_shape(self, shape: ShapeId, contents: [u8]) {
-  io.save(@shape_file(shape), contents)
+  @subfolder("shapes").save(shape.label(), contents)
+}
+
+// Makes an empty folder for a run. A calculator writes by path, and may outlive its scan. So the
+// number alone won't do as a name, since a new scan or a restored journal gives it out again.
+pub fn ScanFolder.make_run_folder(self, id: RunId) -> Path {
+  // The folder that's returned has been emptied.
+  claim if succeeds {
+    any io.Folder.remove_tree(_, emptied) returned _ { result == @run_folder(emptied) }
+  }
+
+  if not @original.exists("runs") { @original.make_folders("runs", durable: false) }
+  runs = @subfolder("runs")
+  name = "{id}-{codec.hex(Random.bytes(8))}"
+  runs.remove_tree(name, durable: false)
+  runs.make_folders(name, durable: false)
+  @run_folder(name)
 }
 
 // The kernel releases this lock however its holder ends. So unlike a lease, it needs no clock, and
 // can't run out on a calculation that's only slow.
 pub fn ScanFolder.lock_claim(self, id: RunId) -> io.File {
-  file = io.open_to_write(@claim_file(id), durable: false)
+  file = @subfolder("claims").open_to_write("{id}", durable: false)
 
   // A worker that was killed as it took this same number may still be closing its files.
   file.lock(wait: 1m)
@@ -86,9 +152,11 @@ pub fn ScanFolder.lock_claim(self, id: RunId) -> io.File {
 }
 
 pub fn ScanFolder.is_claimed(self, id: RunId) -> Bool {
-  file = io.open(@claim_file(id)) catch io.Error { reason: :missing, .. } { return false }
+  file = @subfolder("claims").open("{id}") catch io.Error { reason: :missing, .. } { return false }
   file.lock(wait: 0s, shared: true) catch io.Error { reason: :busy, .. } { return true }
   false
 }
 
-pub fn ScanFolder.remove_claim(self, id: RunId) { io.remove(@claim_file(id), durable: false) }
+pub fn ScanFolder.remove_claim(self, id: RunId) {
+  @subfolder("claims").remove("{id}", durable: false)
+}

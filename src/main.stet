@@ -89,8 +89,8 @@ Amend is cli.Cli {
   window as "--window ENERGY"
 }
 
-fn init(scan_folder: ScanFolder, options: Init) {
-  claim before ScanFolder.create(_, plan, saved) {
+fn init(top: Path, options: Init) {
+  claim before folder.create(_, plan, saved) {
     every index, seed in plan.seeds {
       saved.get(index) is some(shape) and seed.checksum == folder.checksum_of(shape)
     }
@@ -98,7 +98,7 @@ fn init(scan_folder: ScanFolder, options: Init) {
 
   layout = Grid { first_step: options.step, second_step: options.second_step else options.step }
   (seeds, shapes) = read_seeds(layout, options.seeds)
-  scan_folder.create(Plan { grid: layout, tolerance: options.tolerance, seeds }, shapes)
+  folder.create(top, Plan { grid: layout, tolerance: options.tolerance, seeds }, shapes)
 }
 
 // Returns the seeds, and the shape of each.
@@ -228,13 +228,13 @@ fn run(action: Action) -> u8 {
   claim if succeeds and action is :work(_, _) { worker.work returned _ }
 
   match action {
-    :init(top, options) => init(ScanFolder { top: top.path() }, options)
-    :work(top, options) => work(ScanFolder { top: top.path() }, options)
-    :amend(top, options) => amend(ScanFolder { top: top.path() }, options)
-    :status(top) => return show_status(ScanFolder { top: top.path() })
-    :grid(top) => print_lines(reports.energy_grid(read_results(ScanFolder { top: top.path() })))
-    :ancestry(top, options) => show_ancestry(ScanFolder { top: top.path() }, options)
-    :shape(top, options) => show_shape(ScanFolder { top: top.path() }, options)
+    :init(top, options) => init(top.path(), options)
+    :work(top, options) => folder.with_open(top.path(), opened => work(opened, options))
+    :amend(top, options) => folder.with_open(top.path(), opened => amend(opened, options))
+    :status(top) => return show_status(ScanFolder.open(top.path()))
+    :grid(top) => print_lines(reports.energy_grid(read_results(ScanFolder.open(top.path()))))
+    :ancestry(top, options) => show_ancestry(ScanFolder.open(top.path()), options)
+    :shape(top, options) => show_shape(ScanFolder.open(top.path()), options)
   }
 
   0

@@ -25,12 +25,17 @@ fn carry() -> u8 {
   0
 }
 
+// The run that a calculator was started for.
+fn own_run() -> RunId {
+  name = Env.args()[0].cut_last('/').1 else ""
+  name.cut('-').0.to_int() else panic("a folder is named for its run")
+}
+
 // A calculator that's given a letter for each run, as in `flaky-xxax`. It breaks down for x,
 // answers `none` for n, and otherwise does as `carry` does.
 fn flaky(letters: Str) -> u8 {
   run_folder: Path = "{Env.args()[0]}"
-  id = (Env.args()[0].cut_last('/').1 else "").to_int() else panic("a folder is named for its run")
-  match letters.get(id - 1) {
+  match letters.get(own_run() - 1) {
     some('x') => 7
     some('n') => {
       io.save("{run_folder}/energy", "none", durable: false) catch _ { return 1 }
@@ -91,7 +96,7 @@ fn survey(correction: Str) -> u8 {
   answer = answers.words().filter_map(entry => entry.strip_prefix("{point}="))[0]
   _ = tasks.sleep(10s)
   {
-    io.save("{run_folder}/shape", "shape of {Env.args()[0]}", durable: false)
+    io.save("{run_folder}/shape", "shape of run {own_run()}", durable: false)
     io.save("{run_folder}/energy", answer, durable: false)
   } catch _ {
     return 1
@@ -160,6 +165,16 @@ fn with_scan(options: Str, scene: fn()) {
     expect run_command("init scan {options}") == CommandResult {}
     scene()
   })
+}
+
+// The folder that has been made for a run, if any.
+fn folder_of_run(id: RunId) -> Text? {
+  names = main_host().run_function(() => io.list_names("scan/runs") catch e { panic("{e}") })
+  "scan/runs/{try names.first_where(name => name.starts_with("{id}-"))}"
+}
+
+fn run_file(id: RunId, name: Str) -> Text {
+  "{folder_of_run(id) else panic("the run has begun")}/{name}"
 }
 
 const work_command = "work scan --calculator carry"
@@ -311,7 +326,7 @@ test "a run that times out has no answer, whatever it has written" with scenario
   with_scan("--seed low 0 0 --step 180", () => {
     ended = run_command("work scan --calculator lingering --timeout 1s --max-breakdowns 1")
     expect ended.exit_code == 1 and ended.stderr.contains("timed out")
-    expect read_file("scan/runs/1/energy") == "-99" and read_file("scan/runs/1/shape") == "-99"
+    expect read_file(run_file(1, "energy")) == "-99" and read_file(run_file(1, "shape")) == "-99"
     expect run_command("status scan").stdout
       .starts_with("in progress: 0 of 4 points have an energy, with 0 running and 1 owed\n")
   })
@@ -319,10 +334,13 @@ test "a run that times out has no answer, whatever it has written" with scenario
 
 test "an answer that was in a run's folder beforehand isn't used" with scenarios {
   with_scan("--seed low 0 0 --step 180", () => {
-    write_file("scan/runs/1/energy", each("-99\n", "none\n"))
-    write_file("scan/runs/1/shape", "old\n")
+    taken = "scan/runs/1-0000000000000000"
+    write_file("{taken}/energy", each("-99\n", "none\n"))
+    write_file("{taken}/shape", "old\n")
+    Random.bytes.answer_next(List.filled(8, 0))
     Exec.register("true", Script {})
     ended = run_command("work scan --calculator true --max-breakdowns 1")
+    expect ended.stderr.contains("{taken}/log)")
     expect ended.exit_code == 1 and ended.stdout == ""
     expect run_command("status scan").stdout.lines() == [
       "in progress: 0 of 4 points have an energy, with 0 running and 1 owed",
@@ -505,7 +523,7 @@ test "an answer is recorded however soon after it its worker is stopped" with sc
     Exec.register("quiet", Script { steps: [:sleep(10s)] })
     stopped = start_command("work scan --calculator quiet")
     wait(1s)
-    for name in ["energy", "shape"] { write_file("scan/runs/1/{name}", "-1") }
+    for name in ["energy", "shape"] { write_file(run_file(1, name), "-1") }
     operation = each(1..=40)
     (_, was_recorded) = sim.pause_at_file_operation(
       operation,
@@ -629,7 +647,7 @@ test "no calculator is run on a seed that has lost an atom" with scenarios {
     write_file("scan/shapes/seed-0", "C 0 0 0\n")
     Exec.register("false", Script { code: 1 })
     expect is_refusal(run_command("work scan --calculator false"), "scan/shapes/seed-0")
-    expect read_file("scan/runs/1/start") is none
+    expect folder_of_run(1) is none
     expect run_command("status scan").stdout
       == "in progress: 0 of 4 points have an energy, with 0 running and 1 owed\n"
   })
@@ -654,7 +672,7 @@ fn Damage.apply(self, saved: [u8], others: [List<u8>]) -> List<u8>? {
 // Each shape by its file, as the user or the calculator gave it.
 fn true_shapes() -> Map<Text, List<u8>> {
   var sources: List<(Text, Text)> = [("seed-0", "high"), ("seed-1", "low")]
-  for id, _ in saved_scan().wins { sources.push(("run-{id}", "scan/runs/{id}/shape")) }
+  for id, _ in saved_scan().wins { sources.push(("run-{id}", run_file(id, "shape"))) }
   Map.of(sources, ((name, source)) => {
     ("scan/shapes/{name}", read_file_bytes(source) else panic("nothing removes it"))
   })
@@ -703,7 +721,7 @@ test "whatever happens to a shape's file, only what was saved is printed or star
 
     // Every attempt was made, and each run that answered had its own source's shape.
     (state, all_shapes) = (saved_scan(), true_shapes())
-    answered = started_runs().filter(run => read_file("scan/runs/{run.run}/energy") is not none)
+    answered = started_runs().filter(run => read_file(run_file(run.run, "energy")) is not none)
     expect answered.size == 10
     for run in answered {
       start: ShapeId = match run.attempt.source {
@@ -711,7 +729,7 @@ test "whatever happens to a shape's file, only what was saved is printed or star
         :neighbor(point) => :run(state.best[point].run)
       }
 
-      expect read_file_bytes("scan/runs/{run.run}/start")
+      expect read_file_bytes(run_file(run.run, "start"))
         == all_shapes["scan/shapes/{start.label()}"]
     }
   })
@@ -1187,7 +1205,7 @@ test "a redo lowers a spike, and reopens its neighbors" with scenarios {
     expect run_command("amend scan --redo 0 -120").exit_code == 0
     expect finish_survey("0_-120=-4.5") == survey_finished(5, 22)
     expect run_command("grid scan").stdout.lines()[1] == "0,-4.500000000,-5.000000000,-4.000000000"
-    expect run_command("shape scan --at 0 -120").stdout == "shape of ./scan/runs/17"
+    expect run_command("shape scan --at 0 -120").stdout == "shape of run 17"
   })
 }
 
@@ -1209,7 +1227,7 @@ test "a redo that finds the same energy gives the point its shape and parent" wi
     expect run_command("amend scan --redo 0 0").exit_code == 0
     expect finish_survey("") == survey_finished(5, 19) and run_command("grid scan") == grid_before
     expect ancestors("0 0") == ["run-17", "run-2", "run-1", "seed-0"]
-    expect run_command("shape scan --at 0 0").stdout == "shape of ./scan/runs/17"
+    expect run_command("shape scan --at 0 0").stdout == "shape of run 17"
 
     write_file("scan/shapes/run-17", "changed")
     expect is_refusal(run_command("shape scan --at 0 0"), "scan/shapes/run-17")

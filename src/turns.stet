@@ -8,17 +8,21 @@ import ./scan { Amendment }
 
 // One worker's copy of the scan. Give it up after a failure, since it may then be ahead of the
 // disk.
-pub type Replica { file: Path, pub readonly replay: Replay, bookmark: io.Bookmark? = none }
+pub type Replica {
+  scan_folder: read ScanFolder,
+  pub readonly replay: Replay,
+  bookmark: io.Bookmark? = none,
+}
 
 // Other workers wait until this is ended or dropped.
 pub type Turn { log: io.Appender }
 
 pub fn Replica.new(scan_folder: ScanFolder) -> Replica {
-  Replica { file: scan_folder.journal_file(), replay: scan_folder.read() }
+  Replica { scan_folder, replay: scan_folder.read() }
 }
 
 pub fn Replica.begin_turn(edit self) -> Turn {
-  var log = io.open_appender(@file, @bookmark.take())
+  var log = @scan_folder.lock_journal(@bookmark.take())
   match log.change {
     :same => return Turn { log }
     :grown(_) => {

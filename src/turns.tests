@@ -7,11 +7,10 @@ import ./scan { Attempt, Plan, Seed }
 with Fs, Disk, FileInfo, FileControl = FakeDisk.new(), Process = unix.FakeProcess.new()
 
 fn new_scan() -> ScanFolder {
-  scan_folder = ScanFolder { top: "scan" }
   seeds = List.filled(3, Seed { point: Point(0, 0), name: "seed" })
   plan = Plan { grid: Grid { first_step: 90, second_step: 90 }, tolerance: 0, seeds }
-  scan_folder.create(plan, seeds.map(_ => copy "shape".bytes))
-  scan_folder
+  folder.create("scan", plan, seeds.map(_ => copy "shape".bytes))
+  ScanFolder.open("scan")
 }
 
 // Takes a turn in which `worker` starts a seed's attempt. `just_before` can set up a fault.

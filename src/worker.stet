@@ -16,7 +16,7 @@ const shortest_pause = 20ms
 const longest_pause = 2s
 
 type Worker {
-  scan_folder: ScanFolder,
+  scan_folder: read ScanFolder,
   name: Text,
   replica: Replica,
   own_breakdowns: Set<RunId> = Set(),
@@ -137,6 +137,11 @@ fn Worker.calculate(edit self, held: Claim, tool: Calculator) -> Answer {
     point == held.run.attempt.point and shape == held.start
   }
 
+  // It works in the folder that was just made for this run.
+  claim before Calculator.run(_, given, _, _, _) {
+    last ScanFolder.make_run_folder(_, id) returned made and id == held.run.id and made == given
+  }
+
   claim before Worker.report(_, reported_run, reported) {
     reported_run == held.run and last Calculator.run returned given and given == reported
   }
@@ -144,7 +149,7 @@ fn Worker.calculate(edit self, held: Claim, tool: Calculator) -> Answer {
   claim if succeeds { Worker.report returned _ }
 
   run = held.run
-  run_folder = @scan_folder.run_folder(run.id)
+  run_folder = @scan_folder.make_run_folder(run.id)
   answer = tool.run(run_folder, held.start, run.attempt.point, held.lock)
 
   // An answer may have taken hours, so it's reported even if a signal has just come.

@@ -42,7 +42,7 @@ for signal in KILL TERM; do
   [ ! -e overlapped ] || fail "after SIG$signal, the attempt was taken over while it still ran"
 done
 
-[ "$(stat -c %a scan/runs/1/log)" = "$(stat -c %a seed)" ] || fail "the log ignores the umask"
+[ "$(stat -c %a scan/runs/1-*/log)" = "$(stat -c %a seed)" ] || fail "the log ignores the umask"
 
 # A worker with no calculator gives up, and leaves the attempt for one that has.
 "$PROGRAM" init other --seed seed 0 0
@@ -77,6 +77,59 @@ grep -q 'owed after 1 breakdown' summary || fail "$(cat summary)"
 "$PROGRAM" init ends --seed seed 0 0 --step 180
 LINGER=0.3 timeout 50 "$PROGRAM" work ends --calculator ./untidy --max-breakdowns 1 > summary
 grep -qx 'finished: 0 of 4 points have an energy, after 1 run' summary || fail "$(cat summary)"
+
+# A scan is begun again under a busy worker and an idle one. The new folder could be given the old
+# one's inode. This calculator's shapes are an energy, and the seconds that it takes to answer that.
+cat > sleeper <<'END'
+#!/bin/sh
+read -r energy seconds < "$1/start"
+touch began
+sleep "$seconds"
+echo "$energy" > "$1/energy"
+echo "$energy 0" > "$1/shape"
+[ -e tidied ] || { sleep 2; touch tidied; }
+END
+
+chmod +x sleeper
+echo '-99 2' > wrong
+echo '-1 0' > right
+for riddance in "rm -r again" "mv again aside"; do
+  rm -rf again began tidied
+  "$PROGRAM" init again --seed wrong 0 0 --step 180
+  timeout 50 "$PROGRAM" work again --calculator ./sleeper 2> first &
+  first=$!
+  timeout 50 "$PROGRAM" work again --calculator ./sleeper 2> second &
+  second=$!
+  timeout 30 sh -c 'until [ -e began ]; do sleep 0.05; done'
+  sleep 1
+  $riddance
+  "$PROGRAM" init again --seed right 180 180 --step 180
+  timeout 50 "$PROGRAM" work again --calculator ./sleeper > summary
+  grep -qx 'finished: 4 of 4 points have an energy, after 9 runs' summary || fail "$(cat summary)"
+  for worker in "$first" "$second"; do
+    code=0
+    wait "$worker" || code=$?
+    [ "$code" = 1 ] || fail "after $riddance, an old worker exited with $code"
+  done
+
+  for log in first second; do
+    [ "$(cat $log)" = "anglescan: the scan in again is gone or replaced" ] || fail "$(cat $log)"
+  done
+
+  ! "$PROGRAM" ancestry again | grep -e -99 || fail "after $riddance, the old answer was recorded"
+done
+
+# Links within a scan are followed, and runs/ is made again if it has been deleted.
+"$PROGRAM" init linked --seed right 0 0 --step 180
+for name in journal shapes claims runs; do
+  mv "linked/$name" "linked/real-$name"
+  ln -s "real-$name" "linked/$name"
+done
+
+"$PROGRAM" work linked --calculator ./sleeper | grep -q '^finished: 4 of 4' || fail "links failed"
+rm linked/runs
+"$PROGRAM" amend linked --redo 0 0
+"$PROGRAM" work linked --calculator ./sleeper | grep -q 'after 11 runs' || fail "runs/ wasn't made"
 
 # Output that can't be written is a failure like any other.
 "$PROGRAM" init full --seed seed 0 0 --step 180

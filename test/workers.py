@@ -19,7 +19,8 @@ KILLS = 20
 UNRELIABLE = """#!/bin/sh
 "$TOY" "$1" && cd "$1" || exit
 read -r first second < angles
-case $first,$((${1##*/} % 17)) in
+name=${1##*/}
+case $first,$((${name%-*} % 17)) in
   *,2) echo -99 > energy; touch broke; exit 7 ;;
   *,7) echo -99 > energy; touch broke; : > shape ;;
   *,8) echo -99 > energy; touch broke; kill -s KILL $$ ;;
@@ -107,7 +108,9 @@ class Scan:
         return [on_circle(point[0] + across, point[1] + down) for across, down in moves]
 
     def run_file(self, run, name):
-        return Path(f"{self.folder}/runs/{run}/{name}")
+        # A run whose worker was killed at once has no folder.
+        [folder] = list(Path(self.folder).glob(f"runs/{run}-*")) or [Path("missing")]
+        return folder / name
 
     def all_seeds(self):
         return self.seeds + [seed for amendment in self.amendments for seed in amendment.seeds]
