@@ -37,3 +37,12 @@ test "the ends of the range are exact" {
   expect parse(each("-4000000000.0000000006", "9223372036.8547758079", "99999999999.0000000001"))
     is none
 }
+
+test "an exponent may have four digits" {
+  expect parse("-1.57251234567891E+0002") == -157.251234568
+  expect parse("-1.57251234567000E+0002") == -157.251234567
+  expect parse("-1.5725E+0002") == -157.25
+  expect parse(each("0.00000000000000E+0000", "0e9999")) == 0
+  expect parse("4.000000000E+0009") == 4000000000
+  expect parse(each("4.000000001E+0009", "1e9999")) is none
+}

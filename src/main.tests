@@ -1377,3 +1377,29 @@ test "whenever a scan is taken away, its commands leave alone whatever has its n
     }
   })
 }
+
+test "a tolerance or a window may have a long exponent, but no more than nine places"
+    with scenarios {
+  with_scan("--seed low 0 0 --step 180 --tolerance 1.0E-0003", () => {
+    summary = "in progress: 0 of 4 points have an energy, with 0 running and 1 owed"
+    expect saved_scan().plan.tolerance == 0.001
+    expect run_command("amend scan --window 5.00000000000000E+0000") == printed([summary])
+    expect run_command("status scan")
+      == CommandResult { exit_code: 3, stdout: "{summary}\nwindow: 5.000000000\n" }
+    expect run_command("amend scan --window 25e-00001") == printed([summary])
+    for window in ["1E-0010", "1E+9999"] {
+      expect run_command("amend scan --window {window}") == CommandResult {
+        exit_code: 2,
+        stderr: "anglescan: --window has to be a number with at most 9 decimal places (see --help)\n",
+      }
+    }
+
+    expect run_command("status scan")
+      == CommandResult { exit_code: 3, stdout: "{summary}\nwindow: 2.500000000\n" }
+    expect run_command("init other --seed low 0 0 --step 180 --tolerance=-1E-0003")
+      == CommandResult {
+        exit_code: 2,
+        stderr: "anglescan: --tolerance: can't be negative (see --help)\n",
+      }
+  })
+}
