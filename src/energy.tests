@@ -1,3 +1,5 @@
+import ./spellings { Spelling }
+
 expect parse("-157.25") == -157.25
 expect parse("-1.5725E+02") == -157.25
 expect parse("-3999999999.000000001") == -3999999999.000000001
@@ -8,22 +10,18 @@ test "a tenth decimal place doesn't disturb the first nine" {
   expect parse("-3999999999.00000010001") == -3999999999.0000001
 }
 
-type Shift = Int where -30 <= it <= 30
-
-// `beyond` is the twelve digits after the ninth place, and `shift` moves the point.
+// `beyond` is the twelve digits after the ninth place.
 test "any number is rounded to the nearest energy, and a tie to the even one" (
   energy: Energy,
   drawn: u32,
-  shift: Shift,
+  spelling: Spelling,
 ) {
   half = 500_000_000_000
   beyond = each(0, 1, half - 1, half, half + 1, 2 * half - 1, Int(drawn) * 200)
   (sign, size) = (if energy < 0 { -1 } else { 1 }, energy.units.abs())
   rounded = size + Int(beyond > half or (beyond == half and size % 2 == 1))
 
-  digits = "0".repeat(30) + size.zero_pad(19) + beyond.zero_pad(12) + "0".repeat(30)
-  point = 40 + shift
-  text = "{if sign < 0 { "-" } else { "" }}{digits[..point]}.{digits[point..]}e{-shift}"
+  text = spelling.write(sign < 0, "{size}{beyond.zero_pad(12)}", 21)
   expect parse(text) == Energy.of(Amount.units(sign * rounded))
 }
 

@@ -12,6 +12,7 @@ import server/scenarios {
 }
 import ./journal { Event, Started }
 import ./scan { Attempt, RunId, ShapeId }
+import ./spellings { Spelling }
 
 // A calculator that takes ten seconds. Its shapes are just their own energies, and it leaves them
 // as they are, so the lowest seed should win everywhere.
@@ -1401,5 +1402,23 @@ test "a tolerance or a window may have a long exponent, but no more than nine pl
         exit_code: 2,
         stderr: "anglescan: --tolerance: can't be negative (see --help)\n",
       }
+  })
+}
+
+test "only its value matters to a tolerance or a window" (amount: energy.Amount, spelling: Spelling)
+    with scenarios {
+  tenth_place = each(0, 1)
+  text = spelling.write(amount < 0, "{i128(amount.units).abs()}{tenth_place}", 10)
+  with_scan("--seed low 0 0", () => {
+    amended = run_command("amend scan --window={text}")
+    made = run_command("init other --seed low 0 0 --tolerance={text}")
+    if amount < 0 or tenth_place != 0 {
+      expect amended.exit_code == 2 and made.exit_code == 2
+      return
+    }
+
+    expect amended.exit_code == 0 and saved_scan().window == amount
+    expect read_file("other/journal") is some(plan)
+      and journal.Replay(plan).scan.plan.tolerance == amount
   })
 }
