@@ -9,13 +9,29 @@ pub type Energy = Amount where -4_000_000_000 <= it <= 4_000_000_000
 
 pub type Tolerance = Amount where it >= 0, "can't be negative"
 
+// An amount on the command line, where it isn't rounded.
+pub data Entered { amount: Amount }
+
+pub Entered is Shown {
+  fn text(self) -> Text { "{@amount}" }
+}
+
+pub Entered is FromText {
+  misfit = "has to be a number with at most 9 decimal places"
+
+  fn read(text: Str) -> Entered? { Entered { amount: try read_exact(text) } }
+}
+
+// `Amount.read` won't do, since it refuses an exponent that has more than three digits.
+fn read_exact(text: Str) -> Amount? { (try decimal.Unbounded.read(text)).to<Amount>() }
+
 // Reads a number such as -157.25 or -1.5725e2, and rounds it to nine places, with a tie going to
 // the even one. That's done on its digits, since a float can't hold nine places of a large number.
 pub fn parse(text: Str) -> Energy? {
   written = try decimal.split(text)
   (digits, scale) = written.significant()
   extra_places = -scale - Amount.places
-  if extra_places <= 0 { return Energy.of(try Amount.read(text)) }
+  if extra_places <= 0 { return Energy.of(try read_exact(text)) }
   if extra_places > digits.size { return 0 }
 
   cut = digits.size - extra_places

@@ -4,7 +4,7 @@ import error
 import io
 import sockets
 import ./calculator { Calculator }
-import ./energy { Tolerance }
+import ./energy { Entered }
 import ./folder { ScanFolder }
 import ./grid { Grid, Point, Step }
 import ./reports
@@ -14,6 +14,8 @@ import ./worker
 
 // The exit code of `status` while there's work left.
 const in_progress: u8 = 3
+
+const usual_tolerance = Entered { amount: 0.00001 }
 
 // Maps a molecule's energy as two of its bonds are twisted, with any number of workers.
 type Action =
@@ -26,12 +28,13 @@ type Action =
   | shape(folder: cli.File, Shape)  // print a point's winning shape
 
 data Init {
-  seeds: Seeds,                    // a starting shape and its two angles
-  step: Step = 15,                 // between the grid's angles
-  second_step: Step?,              // for the second angle, if that's different
-  tolerance: Tolerance = 0.00001,  // only a greater improvement reopens a point's neighbors
+  seeds: Seeds,                         // a starting shape and its two angles
+  step: Step = 15,                      // between the grid's angles
+  second_step: Step?,                   // for the second angle, if that's different
+  tolerance: Margin = usual_tolerance,  // only a greater improvement reopens a point's neighbors
 }
 
+type Margin = Entered where it.amount >= 0, "can't be negative"
 type SeedOption = (cli.File, Int, Int)
 type Seeds = List<SeedOption> where it.size > 0, "is needed"
 
@@ -40,7 +43,7 @@ data Amend {
   skip: List<(Int, Int)>,    // set aside the attempts at this point
   unskip: List<(Int, Int)>,  // stop skipping this point
   redo: List<(Int, Int)>,    // calculate this point again from its neighbors, for a lower energy
-  window: Tolerance?,        // set aside attempts that start more than this above the lowest energy
+  window: Margin?,           // set aside attempts that start more than this above the lowest energy
   no_window: Bool,           // remove the window
 }
   where seeds.size + skip.size + unskip.size + redo.size > 0 or window is not none or no_window,
@@ -98,7 +101,7 @@ fn init(top: Path, options: Init) {
 
   layout = Grid { first_step: options.step, second_step: options.second_step else options.step }
   (seeds, shapes) = read_seeds(layout, options.seeds)
-  folder.create(top, Plan { grid: layout, tolerance: options.tolerance, seeds }, shapes)
+  folder.create(top, Plan { grid: layout, tolerance: options.tolerance.amount, seeds }, shapes)
 }
 
 // Returns the seeds, and the shape of each.
@@ -144,7 +147,7 @@ fn amend(scan_folder: ScanFolder, options: Amend) {
   for point in skip + unskip + redo { check_on_grid(layout, point) }
   (seeds, shapes) = read_seeds(layout, options.seeds)
   window: WindowChange = match options.window {
-    some(width) => :set(width)
+    some(width) => :set(width.amount)
     none => if options.no_window { :remove } else { :keep }
   }
 
