@@ -122,11 +122,26 @@ fn sleeper() -> u8 {
   0
 }
 
+// A calculator that's given its answers at (180, 180) for even runs and for odd ones, as in
+// `spike--99+-1`. It takes ten seconds, and answers -1 anywhere else.
+fn spike(answers: Str) -> u8 {
+  run_folder: Path = "{Env.args()[0]}"
+  angles = io.read_text("{run_folder}/angles") catch _ { return 1 }
+  answer = if angles == "180 180\n" { answers.split('+').list()[own_run() % 2] } else { "-1" }
+  _ = tasks.sleep(10s)
+  for name in ["energy", "shape"] {
+    io.save("{run_folder}/{name}", answer, durable: false) catch _ { return 1 }
+  }
+
+  0
+}
+
 fn fake_calculator(name: Str) -> u8 {
   match name.cut('-') {
     ("flaky", some(letters)) => flaky(letters)
     ("picky", some(points)) => picky(points)
     ("survey", correction) => survey(correction else "")
+    ("spike", some(answers)) => spike(answers)
     ("trail", none) => trail()
     ("sleeper", none) => sleeper()
     ("lingering", none) => lingering()
@@ -1420,5 +1435,46 @@ test "only its value matters to a tolerance or a window" (amount: energy.Amount,
     expect amended.exit_code == 0 and saved_scan().window == amount
     expect read_file("other/journal") is some(plan)
       and journal.Replay(plan).scan.plan.tolerance == amount
+  })
+}
+
+// A scan that has finished with -99 at (180, 180), which is then redone.
+fn with_spike_redone(scene: fn()) {
+  with_scan("--seed high 0 0 --step 180", () => {
+    expect run_command("work scan --calculator spike--99+-99").stdout.ends_with("after 9 runs\n")
+    expect run_command("amend scan --redo 180 180").exit_code == 0
+    scene()
+  })
+}
+
+const keeps_spike = "-1.000000000, but the point keeps -99.000000000 from before the redo"
+
+test "a worker says so when its point keeps a lower energy from before the redo" with scenarios {
+  with_spike_redone(() => {
+    grid_before = run_command("grid scan").stdout
+    ended = run_command("work scan --calculator spike--1+-1")
+    expect ended.exit_code == 0 and run_command("grid scan").stdout == grid_before
+    expect ended.stderr.lines() == [
+      "run 10: (180, 180) from (0, 180): {keeps_spike}",
+      "run 11: (180, 180) from (180, 0): {keeps_spike}",
+    ]
+  })
+}
+
+test "once a redo has taken its point, a higher answer gets no remark" with scenarios {
+  with_spike_redone(() => {
+    ended = run_command("work scan --calculator spike-{each("-100+-1", "-99+-99", "-99+-1")}")
+    expect ended.exit_code == 0 and ended.stderr.contains("(180, 180) from (180, 0)")
+    expect not ended.stderr.contains("keeps")
+  })
+}
+
+test "a run that began before its point's latest redo gets no remark" with scenarios {
+  with_spike_redone(() => {
+    running = start_command("work scan --calculator spike--1+-1")
+    wait(1s)
+    expect run_command("amend scan --redo 180 180").exit_code == 0
+    expect running.wait_for_exit(10m) == 0
+    expect running.stderr().lines().map(line => line.ends_with(keeps_spike)) == [false, true, true]
   })
 }
