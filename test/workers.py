@@ -3,6 +3,7 @@
 import csv
 import json
 import os
+import re
 import subprocess
 import time
 from collections import Counter
@@ -77,8 +78,8 @@ class Scan:
     def start_worker(self):
         command = [PROGRAM, "work", self.folder, "--calculator", self.calculator,
                    "--max-breakdowns", "1000"]
-        return subprocess.Popen(command, stdout=subprocess.PIPE, stderr=subprocess.DEVNULL,
-                                text=True)
+        with open(f"{self.folder}.log", "a") as log:
+            return subprocess.Popen(command, stdout=subprocess.PIPE, stderr=log, text=True)
 
     def run_workers(self):
         workers = [self.start_worker() for _ in range(6)]
@@ -135,6 +136,7 @@ class Model:
         self.pending, self.skipped, self.window, self.seed_count = set(), set(), Decimal("inf"), 0
         self.running, self.lowest, self.winners, self.parents = {}, {}, {}, {}
         self.outdated = set()  # The runs that began before their point was redone.
+        self.news = {}  # How each solved run's line should end.
         self.amend(Amendment(scan.seeds))
         amendments = list(scan.amendments)
         self.seen = Counter()
@@ -196,8 +198,11 @@ class Model:
             return
 
         found, was = Decimal(answer), self.lowest.get(point, Decimal("inf"))
-        is_renewed = (found == was and self.winners[point] in self.outdated
-                      and f"run-{run}" not in self.outdated)
+        is_redone = self.winners.get(point) in self.outdated and f"run-{run}" not in self.outdated
+        self.news[run] = f"{found:z.9f}"
+        if is_redone and found > was:
+            self.news[run] += f", but the point keeps {was:z.9f} from before the redo"
+        is_renewed = is_redone and found == was
         self.seen["renewed"] += is_renewed
         if found < was or is_renewed:
             self.lowest[point], self.winners[point] = found, f"run-{run}"
@@ -234,11 +239,23 @@ def check_reports(scan, model):
         assert [row["shape"] for row in line] == expected, point
 
 
+def check_log(scan, model):
+    """A worker that's killed may not get to print its last line."""
+    printed = {}
+    for line in Path(f"{scan.folder}.log").read_text().splitlines():
+        if match := re.fullmatch(r"run (\d+): \(.*\) from .*?: (-?\d+\.\d{9}.*)", line):
+            printed[int(match[1])] = match[2]
+    for run, news in printed.items():
+        assert news == model.news[run], (run, news, model.news[run])
+    assert len(printed) >= len(model.news) - KILLS
+
+
 def run_and_check(scan):
     scan.init()
     scan.run_workers()
     model = Model(scan)
     check_reports(scan, model)
+    check_log(scan, model)
     return model
 
 
@@ -289,7 +306,10 @@ scan.amendments = [
 run_and_check(scan)
 scan.amendments.append(Amendment(redo=everywhere))
 output("amend", scan.folder, *scan.amendments[-1].options())
-output("work", scan.folder, "--calculator", unreliable, "--max-breakdowns", 1000)
+with scan.start_worker() as last:
+    assert last.wait(timeout=60) == 0
 redone = Model(scan)
 check_reports(scan, redone)
+check_log(scan, redone)
 assert redone.seen["renewed"], redone.seen
+assert any("keeps" in news for news in redone.news.values())
