@@ -1,7 +1,7 @@
 # Notes
 
 ## Open questions about the spec
-- **Should `--redo` be able to raise an energy?** Its ticket says that the lowest of the new answers becomes the point's energy, but SPEC.md says that a recorded energy never rises (rule 1). They clash when every new answer is above the recorded energy. There rule 1 is kept, and the point keeps its energy, shape and parent. So a redo mends an empty cell or a spike that's too high, but not an energy that's wrongly low. To allow that, rule 1 needs an exception, and we need to know what becomes of the shapes that descend from the withdrawn one.
+None.
 
 ## Rules that must always hold
 1. A point's recorded energy never rises, whatever order results arrive in.
@@ -17,6 +17,7 @@
 11. An older build never ignores or undoes an amendment.
 12. A redo leaves exactly one attempt waiting from each neighbor that has an energy, and makes no other.
 13. Every recorded answer comes from that run's own calculator, in that same scan. A worker whose scan is gone or replaced records nothing more, even if the new scan has the same plan.
+14. A redo never raises an energy, and an equal answer takes the point.
 
 ## Other rules
 - A step is a whole number of degrees that divides 360, up to 180. The grid's angles are its multiples, and are shown from above -180 up to 180. Any spelling is accepted, so 270 is -90.

@@ -457,6 +457,16 @@ spec fn Scan.starts_from_best(self, run: Run) -> Bool {
 pub fn Scan.is_new_best(self, run: Run, found: Energy) -> Bool {
   win = @best.get(run.attempt.point) else return true
   if found != win.energy { return found < win.energy }
+  @is_redone_between(win, run)
+}
+
+// The energy from before its point's latest redo that a later run's answer was too high to replace.
+pub fn Scan.kept_despite_redo(self, run: Run, found: Energy) -> Energy? {
+  win = try @best.get(run.attempt.point)
+  if found > win.energy and @is_redone_between(win, run) { win.energy } else { none }
+}
+
+fn Scan.is_redone_between(self, win: Win, run: Run) -> Bool {
   @redone_after.get(run.attempt.point) is some(last_old) and win.run <= last_old < run.id
 }
 

@@ -155,7 +155,10 @@ fn Worker.calculate(edit self, held: Claim, tool: Calculator) -> Answer {
   // An answer may have taken hours, so it's reported even if a signal has just come.
   tasks.uncanceled(forever, () => @report(run, answer))
   news: LogLine = match answer {
-    :solved(found, _) => "{found}"
+    :solved(found, _) => match @replica.replay.scan.kept_despite_redo(run, found) {
+      some(kept) => "{found}, but the point keeps {kept} from before the redo"
+      none => "{found}"
+    }
     :no_result => "no result"
     :broke_down(reason) => "{reason} (see {run_folder.display()}/log)"
   }
