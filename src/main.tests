@@ -153,10 +153,10 @@ fn fake_calculator(name: Str) -> u8 {
   }
 }
 
-// Another process, which locks a file for eleven seconds.
+// Another process, which is given a file and a number of seconds, and locks it for that long.
 fn hold_lock() -> u8 {
   _lock = io.lock("{Env.args()[0]}") catch _ { return 1 }
-  _ = tasks.sleep(11s)
+  _ = tasks.sleep(1s * (Env.args()[1].to_int() else panic("it's a number")))
   0
 }
 
@@ -522,7 +522,7 @@ test "an answer is recorded if its worker is stopped as it waits for its turn" w
   with_scan("--seed high 0 0 --step 180", () => {
     stopped = start_command(work_command)
     wait(1s)
-    _ = start_command("scan/journal", program: "lock")
+    _ = start_command("scan/journal 11", program: "lock")
     wait(10s)
     stopped.signal(each(:term, :int, :hup))
     wait(500ms)
@@ -1476,5 +1476,31 @@ test "a run that began before its point's latest redo gets no remark" with scena
     expect run_command("amend scan --redo 180 180").exit_code == 0
     expect running.wait_for_exit(10m) == 0
     expect running.stderr().lines().map(line => line.ends_with(keeps_spike)) == [false, true, true]
+  })
+}
+
+const waiting_line = "waiting for the journal, which another command holds; if a worker is suspended, resume it or kill it\n"
+
+fn hold_journal(seconds: Int) {
+  _ = start_command("scan/journal {seconds}", program: "lock")
+  wait(100ms)
+}
+
+test "a command that has waited ten seconds for the journal says what to do" with scenarios {
+  (seconds, notice) = each((2, ""), (12, waiting_line))
+  with_scan("--seed low 0 0 --step 180", () => {
+    expect run_command(work_command).exit_code == 0
+    usual = every_command.map(command => run_command(command).stdout)
+    hold_journal(seconds)
+    held_up = every_command.map(command => start_command(command))
+    wait(1s * seconds - 1s)
+    for waiting in held_up {
+      expect waiting.exit_code() is none and waiting.stdout() == "" and waiting.stderr() == notice
+    }
+
+    for index, waiting in held_up {
+      expect waiting.wait_for_exit(2s) == 0
+      expect waiting.stdout() == usual[index] and waiting.stderr() == notice
+    }
   })
 }
