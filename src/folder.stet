@@ -91,6 +91,8 @@ pub fn ScanFolder.lock_journal(self, take since: io.Bookmark?) -> io.Appender {
 
 // Reads the journal as it is between two workers' turns.
 pub fn ScanFolder.read(self) -> Replay {
+  claim before io.File.read_all { last io.File.lock returned _ and io.File.unlock never called }
+
   file = io.open(@journal_file())
   file.lock(shared: true)
   contents = file.read_all()

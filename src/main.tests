@@ -153,16 +153,19 @@ fn fake_calculator(name: Str) -> u8 {
   }
 }
 
-// Another process, which is given a file and a number of seconds, and locks it for that long.
-fn hold_lock() -> u8 {
-  _lock = io.lock("{Env.args()[0]}") catch _ { return 1 }
+// Another process, which is given a journal and a number of seconds, and takes a turn that long.
+// Until it ends, the journal has bytes that any reader would refuse.
+fn hold_lock() {
+  var log = io.open_appender("{Env.args()[0]}")
+  size = log.size
+  log.add("still\nbeing\nwritten\n")
   _ = tasks.sleep(1s * (Env.args()[1].to_int() else panic("it's a number")))
-  0
+  log.cut_to(size)
 }
 
 fn other_program(name: Str) -> u8 {
   match name {
-    "lock" => return hold_lock()
+    "lock" => hold_lock() catch _ { return 1 }
     "rm" => io.remove_tree("{Env.args()[0]}") catch _ { return 1 }
     "mv" => io.rename("{Env.args()[0]}", "{Env.args()[1]}") catch _ { return 1 }
     else => return fake_calculator(name)
@@ -526,7 +529,7 @@ test "an answer is recorded if its worker is stopped as it waits for its turn" w
     wait(10s)
     stopped.signal(each(:term, :int, :hup))
     wait(500ms)
-    expect stopped.exit_code() is none and saved_scan().best.is_empty()
+    expect stopped.exit_code() is none and not journal_text().contains("solved")
     expect stopped.wait_for_exit(1m) is some(code) and code != 0
     expect run_command("status scan").stdout
       == "in progress: 1 of 4 points have an energy, with 0 running and 2 owed\n"
@@ -1502,5 +1505,51 @@ test "a command that has waited ten seconds for the journal says what to do" wit
       expect waiting.wait_for_exit(2s) == 0
       expect waiting.stdout() == usual[index] and waiting.stderr() == notice
     }
+  })
+}
+
+// An idle worker may be up to two seconds into a hold before it begins to wait.
+type Hold = Int where 1 <= it <= 9 or 13 <= it <= 100
+type Holds = List<Hold> where it.size <= 3
+
+test "each long wait for the journal is told once, and nobody reads it meanwhile" (holds: Holds)
+    with scenarios {
+  command = each(every_command[1..])
+  with_scan("--seed low 0 0 --step 180", () => {
+    _ = start_slow_worker()
+    idle = start_command(work_command)
+    for seconds in holds {
+      wait(5s)
+      usual = run_command(command)
+      hold_journal(seconds)
+      notice = if seconds > 10 { waiting_line } else { "" }
+      expect run_command(command) == CommandResult { ..usual, stderr: "{notice}{usual.stderr}" }
+    }
+
+    wait(1m)
+    expect idle.exit_code() is none
+    expect idle.stderr() == waiting_line.repeat(holds.count(seconds => seconds > 10))
+  })
+}
+
+test "a busy worker outwaits a journal that's held for an hour, and records its answer"
+    with scenarios {
+  with_scan("--seed hopeless 0 0", () => {
+    busy = start_command(work_command)
+    wait(1s)
+    hold_journal(3_600)
+    expect busy.wait_for_exit(2h) == 0
+    expect busy.stderr() == "{waiting_line}run 1: (0, 0) from hopeless: no result\n"
+  })
+}
+
+test "a worker that has been stopped still waits for the journal, to report its run"
+    with scenarios {
+  with_scan("--seed low 0 0 --step 180", () => {
+    stopped = start_slow_worker()
+    hold_journal(12)
+    stopped.signal(:term)
+    expect stopped.wait_for_exit(1m) is some(code) and code != 0
+    expect stopped.stderr().starts_with(waiting_line) and saved_scan().running.is_empty()
   })
 }

@@ -131,6 +131,19 @@ rm linked/runs
 "$PROGRAM" amend linked --redo 0 0
 "$PROGRAM" work linked --calculator ./sleeper | grep -q 'after 11 runs' || fail "runs/ wasn't made"
 
+# A worker and a reader each say once why they're held up, and then go on.
+flock linked/journal sh -c 'touch held; sleep 12' &
+timeout 30 sh -c 'until [ -e held ]; do sleep 0.05; done'
+timeout 50 "$PROGRAM" work linked --calculator ./sleeper 2> first &
+first=$!
+timeout 50 "$PROGRAM" status linked 2> second
+wait "$first"
+advice='if a worker is suspended, resume it or kill it'
+for log in first second; do
+  [ "$(cat $log)" = "waiting for the journal, which another command holds; $advice" ] \
+    || fail "$(cat $log)"
+done
+
 # Output that can't be written is a failure like any other.
 "$PROGRAM" init full --seed seed 0 0 --step 180
 printf '#!/bin/sh\necho -1 > "$1/energy"\necho shape > "$1/shape"\n' > flat
