@@ -18,6 +18,7 @@ None.
 12. A redo leaves exactly one attempt waiting from each neighbor that has an energy, and makes no other.
 13. Every recorded answer comes from that run's own calculator, in that same scan. A worker whose scan is gone or replaced records nothing more, even if the new scan has the same plan.
 14. A redo never raises an energy, and an equal answer takes the point.
+15. No command reads the journal while another is writing it.
 
 ## Other rules
 - A step is a whole number of degrees that divides 360, up to 180. The grid's angles are its multiples, and are shown from above -180 up to 180. Any spelling is accepted, so 270 is -90.
@@ -40,7 +41,7 @@ None.
 - Amendments take turns with each other and with the workers, who wait while one is written. One that's cut short may leave lines in the journal, which count for nothing, and a seed's file in `shapes/`, which the next seed replaces.
 - A scan can finish with points that have no energy, if the calculator answered `none` or attempts are set aside. Their cells in the grid are empty.
 - `grid`, `shape` and `ancestry` work during a scan, and say on standard error that it isn't finished.
-- `status` shows a dead worker's run as running until another worker notices it. A suspended worker keeps its claim, and one that's suspended in its turn at the journal holds up the rest.
+- `status` shows a dead worker's run as running until another worker notices it. A suspended worker keeps its claim, and one that's suspended in its turn at the journal holds up the rest, even if the scan is then removed.
 - A calculator that's stopped gets SIGTERM, and SIGKILL five seconds later. One that leaves a process running for five seconds after it exits has broken down.
 - A run that has been ended doesn't count as running. So if the `stet-exec` process that watches a calculator is itself killed with SIGKILL, what the calculator started may outlive the scan. Its answer is never used.
 - A run that times out or is stopped has no answer, whatever it has written, and a run's folder is new and empty when it starts.

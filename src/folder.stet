@@ -13,8 +13,11 @@ import file_trees
 import io
 import sha256
 import system
+import tasks
 import ./journal { Replay }
 import ./scan { Checksum, Plan, RunId, Scan, ShapeId }
+
+const a_century = 24h * 365 * 100
 
 // `original` is what `top` led to at first. While it's open, no other folder can get its inode.
 pub type ScanFolder { top: Path, original: io.Folder }
@@ -77,6 +80,22 @@ fn ScanFolder.subfolder(self, name: Str) -> io.Folder {
   opened
 }
 
+// Calls `lock` with a time limit that's never reached, and says why if that takes long. With no
+// limit, the library would give advice of its own, which doesn't fit a journal.
+fn wait_for_journal<R: Any>(lock: fn(Duration) -> R fails io.Error) -> R {
+  tasks.cancel_when(
+    () => lock(a_century),
+    () => {
+      if tasks.sleep(10s) is not :woke { return }
+      Log.line(
+        "waiting for the journal, which another command holds; if a worker is suspended, resume it or kill it"
+      )
+
+      _ = tasks.sleep(forever)
+    },
+  )
+}
+
 // Waits until nobody else is reading or writing the journal, and then keeps them out.
 pub fn ScanFolder.lock_journal(self, take since: io.Bookmark?) -> io.Appender {
   claim if succeeds {
@@ -84,7 +103,7 @@ pub fn ScanFolder.lock_journal(self, take since: io.Bookmark?) -> io.Appender {
   }
 
   @check_in_place()  // Otherwise this could wait for another scan's journal, or make an empty one.
-  log = io.open_appender(@journal_file(), since)
+  log = wait_for_journal(limit => io.open_appender(@journal_file(), since.take(), limit))
   @check_in_place()
   log
 }
@@ -94,7 +113,7 @@ pub fn ScanFolder.read(self) -> Replay {
   claim before io.File.read_all { last io.File.lock returned _ and io.File.unlock never called }
 
   file = io.open(@journal_file())
-  file.lock(shared: true)
+  wait_for_journal(limit => file.lock(limit, shared: true))
   contents = file.read_all()
   file.unlock()
 
