@@ -154,3 +154,10 @@ for command in "work --calculator ./flat" status grid ancestry "shape --at 0 0";
   [ "$code" = 1 ] || fail "on a full disk, $command gave exit code $code"
   grep -q '^anglescan: .*the disk is full' log || fail "$(cat log)"
 done
+
+for command in "" work; do
+  code=0
+  "$PROGRAM" $command --help > /dev/full 2> log || code=$?
+  [ "$code" = 1 ] || fail "on a full disk, $command --help gave exit code $code"
+  grep -q '^anglescan: .*the disk is full' log || fail "$(cat log)"
+done
