@@ -155,9 +155,16 @@ for command in "work --calculator ./flat" status grid ancestry "shape --at 0 0";
   grep -q '^anglescan: .*the disk is full' log || fail "$(cat log)"
 done
 
-for command in "" work; do
-  code=0
-  "$PROGRAM" $command --help > /dev/full 2> log || code=$?
-  [ "$code" = 1 ] || fail "on a full disk, $command --help gave exit code $code"
-  grep -q '^anglescan: .*the disk is full' log || fail "$(cat log)"
+# So is help, for each command that the help lists, however it's asked for.
+commands=$("$PROGRAM" --help | awk '$2 == "FOLDER" { print $1 }')
+[ "$(echo "$commands" | wc -l)" -ge 7 ] || fail "the help only lists $commands"
+for command in "" $commands; do
+  for request in "$command --help" "$command -h" "help $command"; do
+    "$PROGRAM" $request > usage 2> log
+    grep -q "^usage: anglescan $command" usage && [ ! -s log ] || fail "$request: $(cat usage log)"
+    code=0
+    "$PROGRAM" $request > /dev/full 2> log || code=$?
+    [ "$code" = 1 ] || fail "on a full disk, $request gave exit code $code"
+    grep -q '^anglescan: .*the disk is full' log || fail "$(cat log)"
+  done
 done
