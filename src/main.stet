@@ -243,7 +243,17 @@ fn run(action: Action) -> u8 {
   0
 }
 
+fn run_command_line() -> u8 {
+  // If the library printed the help, losing it would exit with 101.
+  action = cli.read<Action>("anglescan", prints_help: false) catch e {
+    if e.reason is not :help { return cli.report(e) }
+    print_lines(e.help.map(line => "{line}"))
+    return 0
+  }
+
+  run(action)
+}
+
 fn main() -> u8 {
-  action = cli.read<Action>("anglescan") catch e { return cli.report(e) }
-  run(action) catch e { io.report(1, "anglescan: {e}") }
+  run_command_line() catch e { io.report(1, "anglescan: {e}") }
 }
