@@ -23,7 +23,7 @@ None.
 ## Other rules
 - A step is a whole number of degrees that divides 360, up to 180. The grid's angles are its multiples, and are shown from above -180 up to 180. Any spelling is accepted, so 270 is -90.
 - `init` makes a new folder, and refuses one that exists, a seed that's off the grid and an empty seed. The grid and the tolerance can't be changed afterward, and a seed can't be removed. A worker that starts before `init` fails, so that a mistyped folder is noticed.
-- A scan is the folder that its path led to when the command began. So a copy that's put in its place is another scan, but a journal that's restored within the folder isn't. `amend` stops as a worker does if its scan is gone or replaced. A calculator that's running isn't stopped for that.
+- A scan is the folder that its path led to when the command began. So a copy that's put in its place is another scan, but a journal that's restored within the folder isn't. `amend` stops as a worker does if its scan is gone or replaced. A calculator that's running isn't stopped for that. A scan is gone once its journal is missing or emptied. Until `rm -r` gets that far, a worker may name a missing file instead, or add one, so that `rm` has to be run again.
 - Energies are rounded to nine decimal places, and a tie goes to the even one. One beyond ±4,000,000,000, or an empty shape, is a breakdown.
 - Only its value matters to an energy, a tolerance or a window, whether it's a plain decimal or has an `e` or `E`, and however long its exponent is. A tolerance or a window isn't rounded, and is refused if it needs more than nine places. Angles, steps and counts are plain integers.
 - Of two equal results, the earlier keeps the point, except that a run that began after the point's latest redo takes it from one that began before. That reopens nothing. An improvement of exactly the tolerance reopens nothing.

@@ -45,7 +45,8 @@ pub fn create(top: Path, plan: Plan, seed_shapes: [List<u8>]) {
 pub fn ScanFolder.open(top: Path) -> ScanFolder {
   no_scan = error.other("there's no scan in {top.display()}")
   original = io.Folder.open_to_edit(top) catch io.Error { reason: :missing, .. } { fail no_scan }
-  if not original.exists("journal") { fail no_scan }
+  found = io.stat("{top}/journal") else fail no_scan
+  if found.size == 0 { fail journal.Damaged { line_number: 1 } }
   ScanFolder { top, original }
 }
 
@@ -58,12 +59,14 @@ pub fn with_open<E>(top: Path, act: fn(ScanFolder) fails E) {
   }
 }
 
-// The journal is looked for too, since a path such as `.` still leads to a folder that's removed.
+// The journal may be removed before the folder is, and a worker that was waiting for it then makes
+// an empty one.
 fn ScanFolder.check_in_place(self) {
   is_in_place = io.stat(@top) is some(found)
     and @original.stat() is some(original)
     and found.is_same_file(original)
-    and @original.exists("journal")
+    and io.stat(@journal_file()) is some(log)
+    and log.size > 0
   if not is_in_place {
     fail error.other("the scan in {@top.display()} is gone or replaced")
   }

@@ -1553,3 +1553,24 @@ test "a worker that has been stopped still waits for the journal, to report its 
     expect stopped.stderr().starts_with(waiting_line) and saved_scan().running.is_empty()
   })
 }
+
+test "a worker that's waiting for the journal as that's removed says that the scan is gone"
+    with scenarios {
+  with_scan("--seed low 0 0 --step 180", () => {
+    outdated = start_command(work_command)
+    wait(5s)
+    hold_journal(9)
+    wait(7s)
+    remove_file("scan/journal")  // `rm -r` may come to this long before it removes the folder.
+    expect outdated.wait_for_exit(1m) == 1 and outdated.stderr() == scan_is_gone
+  })
+}
+
+test "a journal that's empty from the start is damaged" with scenarios {
+  with_scan("--seed low 0 0 --step 180", () => {
+    write_file("scan/journal", "")
+    for command in every_command {
+      expect run_command(command) == failure("line 1 of the journal is damaged")
+    }
+  })
+}
