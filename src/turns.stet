@@ -22,6 +22,9 @@ pub fn Replica.new(scan_folder: ScanFolder) -> Replica {
 }
 
 pub fn Replica.begin_turn(edit self) -> Turn {
+  // No turn begins without that function's check that the scan is still in place.
+  claim if succeeds { ScanFolder.lock_journal returned _ }
+
   var log = @scan_folder.lock_journal(@bookmark.take())
   match log.change {
     :same => return Turn { log }
