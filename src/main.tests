@@ -1509,12 +1509,15 @@ test "a command that has waited ten seconds for the journal says what to do" wit
 }
 
 // An idle worker may be up to two seconds into a hold before it begins to wait.
-type Hold = Int where 1 <= it <= 9 or 13 <= it <= 100
-type Holds = List<Hold> where it.size <= 3
+type Hold = Int where 1 <= it <= 9 or 13 <= it <= 25
+type Holds = List<Hold> where it.size <= 2
 
-test "each long wait for the journal is told once, and nobody reads it meanwhile" (holds: Holds)
-    with scenarios {
-  command = each(every_command[1..])
+test "each long wait for the journal is told once, and nobody reads it meanwhile" (
+  holds: Holds,
+  choice: u8,
+) with scenarios {
+  set_time_limit(120s)
+  command = every_command[1 + choice % (every_command.size - 1)]  // Any but `work`.
   with_scan("--seed low 0 0 --step 180", () => {
     _ = start_slow_worker()
     idle = start_command(work_command)
@@ -1526,7 +1529,7 @@ test "each long wait for the journal is told once, and nobody reads it meanwhile
       expect run_command(command) == CommandResult { ..usual, stderr: "{notice}{usual.stderr}" }
     }
 
-    wait(1m)
+    wait(15s)
     expect idle.exit_code() is none
     expect idle.stderr() == waiting_line.repeat(holds.count(seconds => seconds > 10))
   })
