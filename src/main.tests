@@ -12,167 +12,8 @@ import server/scenarios {
 }
 import ./journal { Event, Started }
 import ./scan { Attempt, RunId, ShapeId }
+import ./scenes/programs { other_program }
 import ./spellings { Spelling }
-
-// A calculator that takes ten seconds. Its shapes are just their own energies, and it leaves them
-// as they are, so the lowest seed should win everywhere.
-fn carry() -> u8 {
-  run_folder: Path = "{Env.args()[0]}"
-  _ = tasks.sleep(10s)
-  for name in ["energy", "shape"] {
-    io.copy_file("{run_folder}/start", "{run_folder}/{name}", durable: false) catch _ { return 1 }
-  }
-
-  0
-}
-
-// The run that a calculator was started for.
-fn own_run() -> RunId {
-  name = Env.args()[0].cut_last('/').1 else ""
-  name.cut('-').0.to_int() else panic("a folder is named for its run")
-}
-
-// A calculator that's given a letter for each run, as in `flaky-xxax`. It breaks down for x,
-// answers `none` for n, and otherwise does as `carry` does.
-fn flaky(letters: Str) -> u8 {
-  run_folder: Path = "{Env.args()[0]}"
-  match letters.get(own_run() - 1) {
-    some('x') => 7
-    some('n') => {
-      io.save("{run_folder}/energy", "none", durable: false) catch _ { return 1 }
-      0
-    }
-    else => carry()
-  }
-}
-
-// A calculator that's given some points, as in `picky-0_180+90_0`. It crashes at once at those, and
-// answers -1 after a second anywhere else.
-fn picky(points: Str) -> u8 {
-  run_folder: Path = "{Env.args()[0]}"
-  angles = io.read_text("{run_folder}/angles") catch _ { return 1 }
-  if points.split('+').has(angles.trim().replace(" ", "_")) { return 7 }
-  _ = tasks.sleep(1s)
-  for name in ["energy", "shape"] {
-    io.save("{run_folder}/{name}", "-1", durable: false) catch _ { return 1 }
-  }
-
-  0
-}
-
-// A calculator that takes ten seconds to answer -1. It adds its angles to the shape, so that no two
-// shapes are alike.
-fn trail() -> u8 {
-  run_folder: Path = "{Env.args()[0]}"
-  _ = tasks.sleep(10s)
-  {
-    shape = io.read("{run_folder}/start") + io.read("{run_folder}/angles")
-    io.save("{run_folder}/shape", shape, durable: false)
-    io.save("{run_folder}/energy", "-1", durable: false)
-  } catch _ {
-    return 1
-  }
-
-  0
-}
-
-// A calculator that writes a whole answer, and then doesn't exit.
-fn lingering() -> u8 {
-  run_folder: Path = "{Env.args()[0]}"
-  for name in ["energy", "shape"] {
-    io.save("{run_folder}/{name}", "-99", durable: false) catch _ { return 1 }
-  }
-
-  _ = tasks.sleep(30s)
-  0
-}
-
-// A calculator that takes ten seconds, for a grid of 2 by 3. It may be given a corrected answer for
-// one point, as in `survey-180_120=-1.5`. Each shape is named for its run.
-fn survey(correction: Str) -> u8 {
-  run_folder: Path = "{Env.args()[0]}"
-  angles = io.read_text("{run_folder}/angles") catch _ { return 1 }
-  point = angles.trim().replace(" ", "_")
-  answers = "{correction} 0_0=-5 0_120=-4 0_-120=-3 180_0=-2 180_-120=-1 180_120=none"
-  answer = answers.words().filter_map(entry => entry.strip_prefix("{point}="))[0]
-  _ = tasks.sleep(10s)
-  {
-    io.save("{run_folder}/shape", "shape of run {own_run()}", durable: false)
-    io.save("{run_folder}/energy", answer, durable: false)
-  } catch _ {
-    return 1
-  }
-
-  0
-}
-
-// A calculator whose shapes are an energy and a number of seconds. It answers that energy after
-// that long, and takes two seconds more to exit, even if it couldn't write.
-fn sleeper() -> u8 {
-  run_folder: Path = "{Env.args()[0]}"
-  start = io.read_text("{run_folder}/start") catch _ { return 1 }
-  (answer, seconds) = start.cut(' ')
-  _ = tasks.sleep(1s * (seconds?.to_int() else panic("each seed has its seconds")))
-  {
-    io.save("{run_folder}/energy", answer, durable: false)
-    io.save("{run_folder}/shape", "{answer} 0", durable: false)
-  } catch _ {}
-
-  _ = tasks.sleep(2s)
-  0
-}
-
-// A calculator that's given its answers at (180, 180) for even runs and for odd ones, as in
-// `spike--99+-1`. It takes ten seconds, and answers -1 anywhere else.
-fn spike(answers: Str) -> u8 {
-  run_folder: Path = "{Env.args()[0]}"
-  angles = io.read_text("{run_folder}/angles") catch _ { return 1 }
-  answer = if angles == "180 180\n" { answers.split('+').list()[own_run() % 2] } else { "-1" }
-  _ = tasks.sleep(10s)
-  for name in ["energy", "shape"] {
-    io.save("{run_folder}/{name}", answer, durable: false) catch _ { return 1 }
-  }
-
-  0
-}
-
-fn fake_calculator(name: Str) -> u8 {
-  match name.cut('-') {
-    ("flaky", some(letters)) => flaky(letters)
-    ("picky", some(points)) => picky(points)
-    ("survey", correction) => survey(correction else "")
-    ("spike", some(answers)) => spike(answers)
-    ("trail", none) => trail()
-    ("sleeper", none) => sleeper()
-    ("lingering", none) => lingering()
-    ("slow", none) => {
-      _ = tasks.sleep(24h)
-      1
-    }
-    else => carry()
-  }
-}
-
-// Another process, which is given a journal and a number of seconds, and takes a turn that long.
-// Until it ends, the journal has bytes that any reader would refuse.
-fn hold_lock() {
-  var log = io.open_appender("{Env.args()[0]}")
-  size = log.size
-  log.add("still\nbeing\nwritten\n")
-  _ = tasks.sleep(1s * (Env.args()[1].to_int() else panic("it's a number")))
-  log.cut_to(size)
-}
-
-fn other_program(name: Str) -> u8 {
-  match name {
-    "lock" => hold_lock() catch _ { return 1 }
-    "rm" => io.remove_tree("{Env.args()[0]}") catch _ { return 1 }
-    "mv" => io.rename("{Env.args()[0]}", "{Env.args()[1]}") catch _ { return 1 }
-    else => return fake_calculator(name)
-  }
-
-  0
-}
 
 fn with_tool(scene: fn()) {
   files: [(Str, [u8])] = [("high", "-1"), ("low", "-2"), ("hopeless", "none"), ("empty", "")]
