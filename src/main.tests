@@ -1,7 +1,6 @@
 // These tests run the real main on a simulated machine.
 import exec { Script }
 import io
-import json
 import sim
 import system { Disk }
 import tasks
@@ -12,35 +11,17 @@ import server/scenarios {
 }
 import ./journal { Event, Started }
 import ./scan { Attempt, RunId, ShapeId }
+import ./scenes/helpers {
+  every_command, failure, folder_of_run, hold_journal, is_refusal, journal_text, printed, run_file,
+  saved_scan, start_slow_worker, started_runs, with_scan, work_command,
+}
 import ./scenes/programs { other_program }
 import ./spellings { Spelling }
 
-fn with_tool(scene: fn()) {
+// Each of the first three files is a shape that `carry` takes for its energy.
+pub fn with_tool(scene: fn()) {
   files: [(Str, [u8])] = [("high", "-1"), ("low", "-2"), ("hopeless", "none"), ("empty", "")]
   scenarios.run(main, autostart: false, files: files, other_programs: other_program, scene)
-}
-
-fn with_scan(options: Str, scene: fn()) {
-  with_tool(() => {
-    expect run_command("init scan {options}") == CommandResult {}
-    scene()
-  })
-}
-
-// The folder that has been made for a run, if any.
-fn folder_of_run(id: RunId) -> Text? {
-  names = main_host().run_function(() => io.list_names("scan/runs") catch e { panic("{e}") })
-  "scan/runs/{try names.first_where(name => name.starts_with("{id}-"))}"
-}
-
-fn run_file(id: RunId, name: Str) -> Text {
-  "{folder_of_run(id) else panic("the run has begun")}/{name}"
-}
-
-const work_command = "work scan --calculator carry"
-
-fn failure(message: Str) -> CommandResult {
-  CommandResult { exit_code: 1, stderr: "anglescan: {message}\n" }
 }
 
 test "a new scan owes an attempt for each seed" with scenarios {
@@ -227,13 +208,6 @@ test "a worker only gives up for breakdowns in a row" with scenarios {
   })
 }
 
-// Starts a worker whose first run stays in progress.
-fn start_slow_worker() -> HostProcess {
-  slow = start_command("work scan --calculator slow")
-  wait(1s)
-  slow
-}
-
 // Run 1 stays in progress, and another worker has broken down on seed 1 in run 2. This
 // worker then takes seeds 2 and 3, which are fresh, and retries seed 1 in run 5.
 table Retry        | letters: Str | max_breakdowns: Int | exit_code: Int? | runs: Int {
@@ -298,13 +272,6 @@ fn point_at(cell: Cell) -> Point { Point(cell / 3 * 120, cell % 3 * 120) }
 data Lab { seeds: Cells, hopeless: Cells, workers: Workers, max_breakdowns: Patience }
 type Workers = Int where 1 <= it <= 4
 type Patience = Int where 1 <= it <= 6
-
-fn started_runs() -> List<Started> {
-  journal_text().lines()[1..].filter_map(line => {
-    :started(started) = json.decode_saved<Event>(line[line.find_or_end('{')..]) else return none
-    started
-  })
-}
 
 // The run in which each attempt was first tried.
 fn first_tries() -> Map<Attempt, RunId> {
@@ -412,17 +379,6 @@ test "a worker whose claim was removed can't report" with scenarios {
   })
 }
 
-fn journal_text() -> Text { read_file("scan/journal") else panic("init made it") }
-
-const every_command: List<Text> = [
-  work_command,
-  "amend scan --window 1",
-  "status scan",
-  "grid scan",
-  "ancestry scan",
-  "shape scan --at 0 0",
-]
-
 test "a damaged journal is refused, and left as it is" with scenarios {
   with_scan("--seed low 0 0 --step 180", () => {
     expect run_command(work_command).exit_code == 0
@@ -483,10 +439,6 @@ test "a bad last line's work is done again" with scenarios {
 }
 
 const two_atoms = "C 0 0 0\nH 0 0 1\n"
-
-fn is_refusal(ended: CommandResult, file: Str) -> Bool {
-  ended.exit_code == 1 and ended.stdout == "" and ended.stderr.contains(`"` + file + `"`)
-}
 
 test "a winning shape that has changed isn't printed" with scenarios {
   with_scan("--seed low 0 0 --step 180", () => {
@@ -642,8 +594,6 @@ test "an older scan waits for a shape that's empty or missing, and then finishes
   })
 }
 
-fn saved_scan() -> Scan { journal.Replay(journal_text()).scan }
-
 test "a worker can run on a host of any name" with scenarios {
   with_scan("--seed hopeless 0 0", () => {
     (host, is_shown) = each(("h".repeat(64), true), (` {"`, true), ("\0".repeat(64), false))
@@ -700,8 +650,6 @@ test "a line whose sync failed isn't built on, even if the first cut fails too" 
     workers
   })
 }
-
-fn printed(lines: [Text]) -> CommandResult { CommandResult { stdout: lines.join("\n") + "\n" } }
 
 // (0, 0) has -1 and (180, 0) has 1. An attempt at (0, 180) has broken down.
 const begun_journal: List<Text> = [
@@ -1324,11 +1272,6 @@ test "a run that began before its point's latest redo gets no remark" with scena
 }
 
 const waiting_line = "waiting for the journal, which another command holds; if a worker is suspended, resume it or kill it\n"
-
-fn hold_journal(seconds: Int) {
-  _ = start_command("scan/journal {seconds}", program: "lock")
-  wait(100ms)
-}
 
 test "a command that has waited ten seconds for the journal says what to do" with scenarios {
   (seconds, notice) = each((2, ""), (12, waiting_line))
