@@ -13,9 +13,10 @@ import ./journal { Event, Started }
 import ./scan { Attempt, RunId, ShapeId }
 import ./scenes/helpers {
   every_command, failure, folder_of_run, hold_journal, is_refusal, journal_text, printed, run_file,
-  saved_scan, start_slow_worker, started_runs, with_scan, work_command,
+  saved_scan, start_slow_worker, started_runs, with_scan, work_command, write_journal,
 }
 import ./scenes/programs { other_program }
+import ./scenes/written_scans { two_atoms, with_begun_scan, with_older_scan, with_survey }
 import ./spellings { Spelling }
 
 // Each of the first three files is a shape that `carry` takes for its energy.
@@ -396,7 +397,7 @@ test "a damaged journal is refused, and left as it is" with scenarios {
     expect journal_text() == damaged
 
     // This is the cure that NOTES.md gives.
-    write_file("scan/journal", damaged.lines()[..line_number - 1].join("\n") + "\n")
+    write_journal(damaged.lines()[..line_number - 1].map(line => "{line}"))
     expect run_command(work_command).stdout.starts_with("finished: 4 of 4 points")
   })
 }
@@ -437,8 +438,6 @@ test "a bad last line's work is done again" with scenarios {
       == "finished: 4 of 4 points have an energy, after 10 runs\n"
   })
 }
-
-const two_atoms = "C 0 0 0\nH 0 0 1\n"
 
 test "a winning shape that has changed isn't printed" with scenarios {
   with_scan("--seed low 0 0 --step 180", () => {
@@ -547,26 +546,6 @@ test "whatever happens to a shape's file, only what was saved is printed or star
   })
 }
 
-// This was written before shapes had checksums.
-const older_journal: List<Text> = [
-  `b83be676 1 {"grid":{"first_step":180,"second_step":180},"tolerance":0.000010000,"seeds":[{"point":{"first":0,"second":0},"name":"seed"}]}`,
-  `b31f4401 2 {"started":{"run":1,"attempt":{"point":{"first":0,"second":0},"source":{"seed":0}},"worker":"7"}}`,
-  `6efc5f14 3 {"ended":{"run":1,"outcome":{"solved":-1.000000000}}}`,
-  `6b2fc55a 4 {"started":{"run":2,"attempt":{"point":{"first":180,"second":0},"source":{"neighbor":{"first":0,"second":0}}},"worker":"7"}}`,
-  `31f98c83 5 {"ended":{"run":2,"outcome":"no_result"}}`,
-  `71f5ada8 6 {"started":{"run":3,"attempt":{"point":{"first":0,"second":180},"source":{"neighbor":{"first":0,"second":0}}},"worker":"7"}}`,
-  `1a55f17b 7 {"ended":{"run":3,"outcome":"no_result"}}`,
-]
-
-// Puts these lines of that journal in place of a new scan's.
-fn with_older_scan(line_count: Int, scene: fn()) {
-  with_scan("--seed low 0 0 --step 180", () => {
-    write_file("scan/journal", older_journal[..line_count].join("\n") + "\n")
-    write_file("scan/shapes/seed-0", two_atoms)
-    scene()
-  })
-}
-
 test "an older scan's shape isn't printed if it's empty or missing" with scenarios {
   with_older_scan(7, () => {
     if each(true, false) { write_file("scan/shapes/run-1", "") }
@@ -651,24 +630,8 @@ test "a line whose sync failed isn't built on, even if the first cut fails too" 
   })
 }
 
-// (0, 0) has -1 and (180, 0) has 1. An attempt at (0, 180) has broken down.
-const begun_journal: List<Text> = [
-  `bb3e7a9a 1 {"grid":{"first_step":180,"second_step":180},"tolerance":0.000010000,"seeds":[{"point":{"first":0,"second":0},"name":"seed","checksum":"60f144fd87d8eafbbc56ea54fdf50c685c649d1c65ee93074abb39848b2c7514"}]}`,
-  `b31f4401 2 {"started":{"run":1,"attempt":{"point":{"first":0,"second":0},"source":{"seed":0}},"worker":"7"}}`,
-  `93e277a6 3 {"ended":{"run":1,"outcome":{"solved":-1.000000000},"shape_checksum":"875636f6b5c3d44673169d135fdbd265d8509c643fba5b39fde92676c729b6f9"}}`,
-  `6b2fc55a 4 {"started":{"run":2,"attempt":{"point":{"first":180,"second":0},"source":{"neighbor":{"first":0,"second":0}}},"worker":"7"}}`,
-  `93c74a66 5 {"ended":{"run":2,"outcome":{"solved":1.000000000},"shape_checksum":"7d1cfc6c106e9dd02e308d0acabbdd2de1663bf1be3f5eee7d7fe5fc900d7546"}}`,
-  `71f5ada8 6 {"started":{"run":3,"attempt":{"point":{"first":0,"second":180},"source":{"neighbor":{"first":0,"second":0}}},"worker":"7"}}`,
-  `35135159 7 {"ended":{"run":3,"outcome":"unanswered"}}`,
-]
-
 test "a scan is steered by a window, a skipped point and a seed" with scenarios {
-  with_scan("--seed low 0 0 --step 180", () => {
-    write_file("scan/journal", begun_journal.join("\n") + "\n")
-    for index, name in ["seed-0", "run-1", "run-2"] {
-      write_file("scan/shapes/{name}", "C 0 0 {index}\n")
-    }
-
+  with_begun_scan(() => {
     in_progress_with = "in progress: 2 of 4 points have an energy, with 0 running and"
     finished = "finished: 2 of 4 points have an energy, after 3 runs; 3 set aside"
     expect run_command("amend scan --window 2") == printed(["{in_progress_with} 3 owed"])
@@ -898,52 +861,6 @@ test "a worker that finishes as a seed is added either runs it or leaves it owed
       "work scan --calculator broken --max-breakdowns 1",
       reads: ["status scan"],
     )
-  })
-}
-
-// A finished scan, in which only (180, 120) has no energy.
-const survey_journal: List<Text> = [
-  `4837c74c 1 {"grid":{"first_step":180,"second_step":120},"tolerance":0.000010000,"seeds":[{"point":{"first":0,"second":0},"name":"start.shape","checksum":"46210dddc66714c3d8d226711510cf8421774214016c508c72a833a05370f6b5"}]}`,
-  `96741bdd 2 {"started":{"run":1,"attempt":{"point":{"first":0,"second":0},"source":{"seed":0}},"worker":"1"}}`,
-  `27bb6181 3 {"ended":{"run":1,"outcome":{"solved":-5.000000000},"shape_checksum":"3557404f8edebe9dcb1d831b2791065bc2a6ec0509be3ff802f698b8aeb9e83c"}}`,
-  `e102b728 4 {"started":{"run":2,"attempt":{"point":{"first":0,"second":120},"source":{"neighbor":{"first":0,"second":0}}},"worker":"1"}}`,
-  `75030984 5 {"ended":{"run":2,"outcome":{"solved":-4.000000000},"shape_checksum":"a275e6f2d18fdf41a167873308f9770e42a2b33d8b093f6e0589162728eb0b26"}}`,
-  `dae257f7 6 {"started":{"run":3,"attempt":{"point":{"first":0,"second":-120},"source":{"neighbor":{"first":0,"second":0}}},"worker":"1"}}`,
-  `840e53e6 7 {"ended":{"run":3,"outcome":{"solved":-3.000000000},"shape_checksum":"af077a4e1ec7d05931c4fc33345d43eaf819fe9d510d6fed0fc450cc6ad1362e"}}`,
-  `cfe6d613 8 {"started":{"run":4,"attempt":{"point":{"first":180,"second":0},"source":{"neighbor":{"first":0,"second":0}}},"worker":"1"}}`,
-  `5bb804fc 9 {"ended":{"run":4,"outcome":{"solved":-2.000000000},"shape_checksum":"ef62eb8b13eac2efd992816f1f72a53a36d205486f18e8e02b756327fbabee54"}}`,
-  `4246dc36 10 {"started":{"run":5,"attempt":{"point":{"first":0,"second":0},"source":{"neighbor":{"first":0,"second":120}}},"worker":"1"}}`,
-  `8402d91c 11 {"ended":{"run":5,"outcome":{"solved":-5.000000000}}}`,
-  `3a0a2c40 12 {"started":{"run":6,"attempt":{"point":{"first":0,"second":-120},"source":{"neighbor":{"first":0,"second":120}}},"worker":"1"}}`,
-  `62a6cbea 13 {"ended":{"run":6,"outcome":{"solved":-3.000000000}}}`,
-  `0c6ff022 14 {"started":{"run":7,"attempt":{"point":{"first":180,"second":120},"source":{"neighbor":{"first":0,"second":120}}},"worker":"1"}}`,
-  `b40a305d 15 {"ended":{"run":7,"outcome":"no_result"}}`,
-  `b00a83fa 16 {"started":{"run":8,"attempt":{"point":{"first":0,"second":0},"source":{"neighbor":{"first":0,"second":-120}}},"worker":"1"}}`,
-  `7a0e9fa2 17 {"ended":{"run":8,"outcome":{"solved":-5.000000000}}}`,
-  `75e71a20 18 {"started":{"run":9,"attempt":{"point":{"first":0,"second":120},"source":{"neighbor":{"first":0,"second":-120}}},"worker":"1"}}`,
-  `60945d6a 19 {"ended":{"run":9,"outcome":{"solved":-4.000000000}}}`,
-  `47f6db83 20 {"started":{"run":10,"attempt":{"point":{"first":180,"second":-120},"source":{"neighbor":{"first":0,"second":-120}}},"worker":"1"}}`,
-  `44e962c9 21 {"ended":{"run":10,"outcome":{"solved":-1.000000000},"shape_checksum":"53204e19cbd576759dd6953befb7182a6c5c23be297fb1cb8256d916b85cf984"}}`,
-  `7d138410 22 {"started":{"run":11,"attempt":{"point":{"first":0,"second":0},"source":{"neighbor":{"first":180,"second":0}}},"worker":"1"}}`,
-  `2ecb6a91 23 {"ended":{"run":11,"outcome":{"solved":-5.000000000}}}`,
-  `c785ea0f 24 {"started":{"run":12,"attempt":{"point":{"first":180,"second":120},"source":{"neighbor":{"first":180,"second":0}}},"worker":"1"}}`,
-  `66619291 25 {"ended":{"run":12,"outcome":"no_result"}}`,
-  `01ab0d5d 26 {"started":{"run":13,"attempt":{"point":{"first":180,"second":-120},"source":{"neighbor":{"first":180,"second":0}}},"worker":"1"}}`,
-  `9ba282a9 27 {"ended":{"run":13,"outcome":{"solved":-1.000000000}}}`,
-  `ece66246 28 {"started":{"run":14,"attempt":{"point":{"first":0,"second":-120},"source":{"neighbor":{"first":180,"second":-120}}},"worker":"1"}}`,
-  `ef28d991 29 {"ended":{"run":14,"outcome":{"solved":-3.000000000}}}`,
-  `b5a225f8 30 {"started":{"run":15,"attempt":{"point":{"first":180,"second":0},"source":{"neighbor":{"first":180,"second":-120}}},"worker":"1"}}`,
-  `06d56324 31 {"ended":{"run":15,"outcome":{"solved":-2.000000000}}}`,
-  `ab33f6ef 32 {"started":{"run":16,"attempt":{"point":{"first":180,"second":120},"source":{"neighbor":{"first":180,"second":-120}}},"worker":"1"}}`,
-  `c2ba616a 33 {"ended":{"run":16,"outcome":"no_result"}}`,
-]
-
-fn with_survey(scene: fn()) {
-  with_scan("--seed low 0 0 --step 180 --second-step 120", () => {
-    write_file("scan/journal", survey_journal.join("\n") + "\n")
-    write_file("scan/shapes/seed-0", "start\n")
-    for id in [1, 2, 3, 4, 10] { write_file("scan/shapes/run-{id}", "shape {id}\n") }
-    scene()
   })
 }
 

@@ -3,7 +3,7 @@
 import io
 import json
 import server/scenarios {
-  CommandResult, HostProcess, main_host, read_file, run_command, start_command, wait,
+  CommandResult, HostProcess, main_host, read_file, run_command, start_command, wait, write_file,
 }
 import /src/journal { Event, Started }
 import /src/main { with_tool }
@@ -52,6 +52,8 @@ pub fn is_refusal(ended: CommandResult, file: Str) -> Bool {
 }
 
 pub fn journal_text() -> Text { read_file("scan/journal") else panic("init made it") }
+
+pub fn write_journal(lines: [Text]) { write_file("scan/journal", lines.join("\n") + "\n") }
 
 pub fn saved_scan() -> Scan { journal.Replay(journal_text()).scan }
 
