@@ -12,8 +12,9 @@ import server/scenarios {
 import ./journal { Event, Started }
 import ./scan { Attempt, RunId, ShapeId }
 import ./scenes/helpers {
-  every_command, failure, folder_of_run, hold_journal, is_refusal, journal_text, printed, run_file,
-  saved_scan, start_slow_worker, started_runs, with_scan, work_command, write_journal,
+  every_command, failure, finished_line, folder_of_run, has_filled_grid, hold_journal, is_refusal,
+  journal_text, printed, progress_line, run_file, saved_scan, start_slow_worker, started_runs,
+  with_scan, work_command, write_journal,
 }
 import ./scenes/programs { other_program }
 import ./scenes/written_scans { two_atoms, with_begun_scan, with_older_scan, with_survey }
@@ -30,10 +31,8 @@ test "a new scan owes an attempt for each seed" with scenarios {
     expect run_command("status scan") == failure("there's no scan in scan")
     expect run_command("init scan --seed high -180 270 --seed low 0 -30 --second-step 30")
       == CommandResult {}
-    expect run_command("status scan") == CommandResult {
-      exit_code: 3,
-      stdout: "in progress: 0 of 288 points have an energy, with 0 running and 2 owed\n",
-    }
+    expect run_command("status scan")
+      == printed(progress_line(0, of: 288, running: 0, owed: 2), exit_code: 3)
   })
 }
 
@@ -78,12 +77,12 @@ test "whatever fails, init makes all of a scan or none" with scenarios {
 
 test "a worker fills the grid, and one that comes later has nothing to do" with scenarios {
   with_scan("--seed low 0 0 --step 120", () => {
-    summary = "finished: 9 of 9 points have an energy, after 37 runs\n"
+    summary = finished_line(9, of: 9, runs: 37)
     first = run_command(work_command)
     expect first.exit_code == 0 and first.stdout == summary
     expect first.stderr.starts_with("run 1: (0, 0) from low: -2.000000000\n")
-    expect run_command(work_command) == CommandResult { stdout: summary }
-    expect run_command("status scan") == CommandResult { stdout: summary }
+    expect run_command(work_command) == printed(summary)
+    expect run_command("status scan") == printed(summary)
   })
 }
 
@@ -95,7 +94,7 @@ test "workers share the attempts, and all stay until the last is answered" with 
     })
 
     for ended in workers {
-      expect ended.stdout == "finished: 9 of 9 points have an energy, after 37 runs\n"
+      expect ended.stdout == finished_line(9, of: 9, runs: 37)
       expect ended.stderr.lines().size > 3
     }
 
@@ -106,7 +105,7 @@ test "workers share the attempts, and all stay until the last is answered" with 
 test "an attempt with no result is done with, and opens nothing" with scenarios {
   with_scan("--seed hopeless 0 0", () => {
     expect run_command(work_command) == CommandResult {
-      stdout: "finished: 0 of 576 points have an energy, after 1 run\n",
+      stdout: finished_line(0, of: 576, runs: 1),
       stderr: "run 1: (0, 0) from hopeless: no result\n",
     }
   })
@@ -117,7 +116,7 @@ test "a finished scan gives its grid, its shapes and their ancestry" with scenar
     expect run_command(work_command).exit_code == 0
     expect run_command("grid scan").stdout.lines()
       == ["angle,0,180", "0,-2.000000000,-2.000000000", "180,-2.000000000,-2.000000000"]
-    expect run_command("shape scan --at 0 -180") == CommandResult { stdout: "-2" }
+    expect run_command("shape scan --at 0 -180") == printed("-2")
     line = run_command("ancestry scan --at 0 0").stdout
     expect line.lines() == [
       "shape,first_angle,second_angle,energy,parent,standing", "run-5,0,0,-2.000000000,run-3,best",
@@ -155,12 +154,9 @@ test "a broken calculator stops its worker, and uses up no attempt" with scenari
     Exec.register("broken", breakage.script)
     ended = run_command("work scan --calculator broken --timeout 1m")
     expect ended.exit_code == 1 and ended.stdout == "" and ended.stderr.contains(breakage.message)
-    expect run_command("status scan").stdout.lines() == [
-      "in progress: 0 of 4 points have an energy, with 0 running and 1 owed",
-      "owed after 3 breakdowns: (0, 0) from low",
-    ]
-    expect run_command(work_command).stdout
-      == "finished: 4 of 4 points have an energy, after 12 runs\n"
+    expect run_command("status scan").stdout
+      == progress_line(0, of: 4, running: 0, owed: 1) + "owed after 3 breakdowns: (0, 0) from low\n"
+    expect run_command(work_command).stdout == finished_line(4, of: 4, runs: 12)
   })
 }
 
@@ -170,7 +166,7 @@ test "a run that times out has no answer, whatever it has written" with scenario
     expect ended.exit_code == 1 and ended.stderr.contains("timed out")
     expect read_file(run_file(1, "energy")) == "-99" and read_file(run_file(1, "shape")) == "-99"
     expect run_command("status scan").stdout
-      .starts_with("in progress: 0 of 4 points have an energy, with 0 running and 1 owed\n")
+      .starts_with(progress_line(0, of: 4, running: 0, owed: 1))
   })
 }
 
@@ -184,10 +180,8 @@ test "an answer that was in a run's folder beforehand isn't used" with scenarios
     ended = run_command("work scan --calculator true --max-breakdowns 1")
     expect ended.stderr.contains("{taken}/log)")
     expect ended.exit_code == 1 and ended.stdout == ""
-    expect run_command("status scan").stdout.lines() == [
-      "in progress: 0 of 4 points have an energy, with 0 running and 1 owed",
-      "owed after 1 breakdown: (0, 0) from low",
-    ]
+    expect run_command("status scan").stdout
+      == progress_line(0, of: 4, running: 0, owed: 1) + "owed after 1 breakdown: (0, 0) from low\n"
   })
 }
 
@@ -259,8 +253,8 @@ test "workers outlast an attempt that always crashes, and then leave it owed" wi
     }
 
     expect run_command("status scan").stdout
-      .starts_with("in progress: 15 of 16 points have an energy, with 0 running and 5 owed\n")
-    expect run_command(work_command).stdout.starts_with("finished: 16 of 16 points")
+      .starts_with(progress_line(15, of: 16, running: 0, owed: 5))
+    expect has_filled_grid(run_command(work_command), 16)
   })
 }
 
@@ -321,11 +315,12 @@ test "a slow run keeps its claim, and a dead worker's is taken over" with scenar
     expect idle.exit_code() is none and idle.stderr() == ""
     status = run_command("status scan")
     expect status.exit_code == 3
-    expect status.stdout.contains("1 running and 0 owed\nrun 1: (0, 0) from low: claimed by ")
+    summary = progress_line(0, of: 4, running: 1, owed: 0)
+    expect status.stdout.starts_with("{summary}run 1: (0, 0) from low: claimed by ")
 
     slow.signal(each(:kill, :term, :int))
     expect idle.wait_for_exit(10m) == 0
-    expect idle.stdout() == "finished: 4 of 4 points have an energy, after 10 runs\n"
+    expect idle.stdout() == finished_line(4, of: 4, runs: 10)
     expect slow.exit_code() is some(code) and code != 0 and slow.stdout() == ""
   })
 }
@@ -334,14 +329,13 @@ test "an answer is recorded if its worker is stopped as it waits for its turn" w
   with_scan("--seed high 0 0 --step 180", () => {
     stopped = start_command(work_command)
     wait(1s)
-    _ = start_command("scan/journal 11", program: "lock")
+    hold_journal(11)
     wait(10s)
     stopped.signal(each(:term, :int, :hup))
     wait(500ms)
     expect stopped.exit_code() is none and not journal_text().contains("solved")
     expect stopped.wait_for_exit(1m) is some(code) and code != 0
-    expect run_command("status scan").stdout
-      == "in progress: 1 of 4 points have an energy, with 0 running and 2 owed\n"
+    expect run_command("status scan").stdout == progress_line(1, of: 4, running: 0, owed: 2)
   })
 }
 
@@ -374,8 +368,7 @@ test "a worker whose claim was removed can't report" with scenarios {
     robbed = start_command(work_command)
     wait(1s)
     remove_file("scan/claims/1")
-    expect run_command(work_command).stdout
-      == "finished: 4 of 4 points have an energy, after 10 runs\n"
+    expect run_command(work_command).stdout == finished_line(4, of: 4, runs: 10)
     expect robbed.stderr() == "anglescan: run 1 lost its claim, so its answer wasn't recorded\n"
   })
 }
@@ -398,7 +391,7 @@ test "a damaged journal is refused, and left as it is" with scenarios {
 
     // This is the cure that NOTES.md gives.
     write_journal(damaged.lines()[..line_number - 1].map(line => "{line}"))
-    expect run_command(work_command).stdout.starts_with("finished: 4 of 4 points")
+    expect has_filled_grid(run_command(work_command), 4)
   })
 }
 
@@ -434,8 +427,7 @@ test "a bad last line's work is done again" with scenarios {
     expect run_command(work_command).exit_code == 0
     write_file("scan/journal", journal_text().replace(`"ended":{"run":9`, `"ended":{"run":0`))
     expect run_command("status scan").exit_code == 3
-    expect run_command(work_command).stdout
-      == "finished: 4 of 4 points have an energy, after 10 runs\n"
+    expect run_command(work_command).stdout == finished_line(4, of: 4, runs: 10)
   })
 }
 
@@ -444,10 +436,10 @@ test "a winning shape that has changed isn't printed" with scenarios {
     expect run_command(work_command).exit_code == 0
     write_file("scan/shapes/run-1", "-3")
     expect is_refusal(run_command("shape scan --at 0 0"), "scan/shapes/run-1")
-    expect run_command("shape scan --at 0 180") == CommandResult { stdout: "-2" }
+    expect run_command("shape scan --at 0 180") == printed("-2")
 
     write_file("scan/shapes/run-1", "-2")
-    expect run_command("shape scan --at 0 0") == CommandResult { stdout: "-2" }
+    expect run_command("shape scan --at 0 0") == printed("-2")
   })
 }
 
@@ -459,8 +451,7 @@ test "no calculator is run on a seed that has lost an atom" with scenarios {
     Exec.register("false", Script { code: 1 })
     expect is_refusal(run_command("work scan --calculator false"), "scan/shapes/seed-0")
     expect folder_of_run(1) is none
-    expect run_command("status scan").stdout
-      == "in progress: 0 of 4 points have an energy, with 0 running and 1 owed\n"
+    expect run_command("status scan").stdout == progress_line(0, of: 4, running: 0, owed: 1)
   })
 }
 
@@ -528,7 +519,7 @@ test "whatever happens to a shape's file, only what was saved is printed or star
     expect if saved_scan().is_finished() { ended.exit_code == 0 } else { is_refusal(ended, file) }
     expect saved_scan().running.is_empty()
     write_file(file, saved)
-    expect run_command(command).stdout.starts_with("finished: 4 of 4 points")
+    expect has_filled_grid(run_command(command), 4)
 
     // Every attempt was made, and each run that answered had its own source's shape.
     (state, all_shapes) = (saved_scan(), true_shapes())
@@ -550,11 +541,10 @@ test "an older scan's shape isn't printed if it's empty or missing" with scenari
   with_older_scan(7, () => {
     if each(true, false) { write_file("scan/shapes/run-1", "") }
     expect is_refusal(run_command("shape scan --at 0 0"), "scan/shapes/run-1")
-    expect run_command("grid scan")
-      == CommandResult { stdout: "angle,0,180\n0,-1.000000000,\n180,,\n" }
+    expect run_command("grid scan") == printed("angle,0,180\n0,-1.000000000,\n180,,\n")
 
     write_file("scan/shapes/run-1", two_atoms)
-    expect run_command("shape scan --at 0 0") == CommandResult { stdout: two_atoms }
+    expect run_command("shape scan --at 0 0") == printed(two_atoms)
   })
 }
 
@@ -566,9 +556,8 @@ test "an older scan waits for a shape that's empty or missing, and then finishes
     expect is_refusal(run_command(work_command), file)
 
     write_file(file, "-1")
-    expect run_command(work_command).stdout
-      == "finished: 4 of 4 points have an energy, after 9 runs\n"
-    expect run_command("shape scan --at 180 180") == CommandResult { stdout: "-1" }
+    expect run_command(work_command).stdout == finished_line(4, of: 4, runs: 9)
+    expect run_command("shape scan --at 180 180") == printed("-1")
     expect not journal_text().contains("checksum")  // An older worker couldn't read that.
   })
 }
@@ -632,15 +621,15 @@ test "a line whose sync failed isn't built on, even if the first cut fails too" 
 
 test "a scan is steered by a window, a skipped point and a seed" with scenarios {
   with_begun_scan(() => {
-    in_progress_with = "in progress: 2 of 4 points have an energy, with 0 running and"
-    finished = "finished: 2 of 4 points have an energy, after 3 runs; 3 set aside"
-    expect run_command("amend scan --window 2") == printed(["{in_progress_with} 3 owed"])
-    expect run_command("amend scan --window 1.999999999 --skip 360 -180") == printed([finished])
+    finished = finished_line(2, of: 4, runs: 3, set_aside: 3)
+    expect run_command("amend scan --window 2")
+      == printed(progress_line(2, of: 4, running: 0, owed: 3))
+    expect run_command("amend scan --window 1.999999999 --skip 360 -180") == printed(finished)
     expect run_command("amend scan --unskip 0 180 --seed empty 0 0")
       == failure("empty: the shape is empty")
     expect run_command("status scan")
-      == printed([finished, "window: 1.999999999", "skipped: (0, 180)"])
-    expect run_command("work scan --calculator flaky-xxxxxx") == printed([finished])
+      == printed("{finished}window: 1.999999999\nskipped: (0, 180)\n")
+    expect run_command("work scan --calculator flaky-xxxxxx") == printed(finished)
     for command in ["grid scan", "shape scan --at 0 0", "ancestry scan"] {
       shown = run_command(command)
       expect shown.exit_code == 0 and shown.stderr == "anglescan: 3 attempts are set aside\n"
@@ -648,13 +637,11 @@ test "a scan is steered by a window, a skipped point and a seed" with scenarios 
 
     write_file("twist", "C 1 1 1\n")
     expect run_command("amend scan --seed twist 180 0")
-      == printed(["{in_progress_with} 1 owed; 3 set aside"])
-    expect run_command("amend scan --unskip 0 180 --no-window")
-      == printed(["{in_progress_with} 4 owed"])
-    expect run_command("status scan") == CommandResult {
-      exit_code: 3,
-      stdout: "{in_progress_with} 4 owed\nowed after 1 breakdown: (0, 180) from (0, 0)\n",
-    }
+      == printed(progress_line(2, of: 4, running: 0, owed: 1, set_aside: 3))
+    summary = progress_line(2, of: 4, running: 0, owed: 4)
+    expect run_command("amend scan --unskip 0 180 --no-window") == printed(summary)
+    expect run_command("status scan")
+      == printed("{summary}owed after 1 breakdown: (0, 180) from (0, 0)\n", exit_code: 3)
   })
 }
 
@@ -663,9 +650,10 @@ test "the limits come straight after the summary, in the grid's order" with scen
     _ = start_slow_worker()
     skips = "--skip 180 -90 --skip 90 0 --skip 270 180 --skip -90 270 --skip 450 0"
     expect run_command("amend scan {skips} --unskip 0 0 --window 0").exit_code == 0
-    lines = run_command("status scan").stdout.lines().map(line => "{line}")
-    expect lines[..6] == [
-      "in progress: 0 of 16 points have an energy, with 1 running and 0 owed; 1 set aside",
+    status = run_command("status scan").stdout
+    expect status.starts_with(progress_line(0, of: 16, running: 1, owed: 0, set_aside: 1))
+    lines = status.lines().map(line => "{line}")
+    expect lines[1..6] == [
       "window: 0.000000000",
       "skipped: (-90, -90)",
       "skipped: (-90, 180)",
@@ -712,19 +700,16 @@ test "skipping a point that always crashes lets a scan finish, and loses nothing
   with_scan("--seed high 0 0 --seed high 0 180 --step 90", () => {
     expect run_command("work scan --calculator picky-0_180 --max-breakdowns 6").exit_code == 1
     stuck = run_command("status scan")
-    summary = "in progress: 15 of 16 points have an energy, with 0 running and 5 owed"
-    expect stuck.stdout.lines()[0] == summary and stuck.stdout.count("owed after") == 5
+    summary = progress_line(15, of: 16, running: 0, owed: 5)
+    expect stuck.stdout.starts_with(summary) and stuck.stdout.count("owed after") == 5
 
     expect run_command("amend scan --skip 0 180").exit_code == 0
-    runs = saved_scan().run_count
-    expect run_command("status scan") == printed([
-      "finished: 15 of 16 points have an energy, after {runs} runs; 5 set aside",
-      "skipped: (0, 180)",
-    ])
+    finished = finished_line(15, of: 16, runs: saved_scan().run_count, set_aside: 5)
+    expect run_command("status scan") == printed("{finished}skipped: (0, 180)\n")
 
-    expect run_command("amend scan --unskip 0 180") == printed([summary])
+    expect run_command("amend scan --unskip 0 180") == printed(summary)
     expect run_command("status scan") == stuck
-    expect run_command(work_command).stdout.starts_with("finished: 16 of 16 points")
+    expect has_filled_grid(run_command(work_command), 16)
   })
 }
 
@@ -733,15 +718,15 @@ test "a run in progress at a point that's skipped still counts" with scenarios {
     running = start_command(work_command)
     wait(1s)
     expect run_command("amend scan --skip 0 0")
-      == printed(["in progress: 0 of 4 points have an energy, with 1 running and 0 owed"])
+      == printed(progress_line(0, of: 4, running: 1, owed: 0))
     expect running.wait_for_exit(10m) == 0
-    expect running.stdout() == "finished: 4 of 4 points have an energy, after 7 runs; 2 set aside\n"
+    expect running.stdout() == finished_line(4, of: 4, runs: 7, set_aside: 2)
   })
 }
 
 test "a seed that's added to a finished scan is like any other" with scenarios {
   with_scan("--seed high 0 0 --step 180", () => {
-    expect run_command(work_command).stdout.ends_with("after 9 runs\n")
+    expect run_command(work_command).stdout == finished_line(4, of: 4, runs: 9)
     grid_before = run_command("grid scan").stdout
     expect run_command("amend scan --seed low 180 180").exit_code == 0
     remove_file("low")
@@ -751,7 +736,7 @@ test "a seed that's added to a finished scan is like any other" with scenarios {
     expect is_refusal(run_command(work_command), "scan/shapes/seed-1")
     write_file("scan/shapes/seed-1", "-2")
     ended = run_command(work_command)
-    expect ended.stdout == "finished: 4 of 4 points have an energy, after 18 runs\n"
+    expect ended.stdout == finished_line(4, of: 4, runs: 18)
     expect ended.stderr.starts_with("run 10: (180, 180) from low: -2.000000000\n")
     expect run_command("grid scan").stdout.count("-2.000000000") == 4
     for angles in ["0 0", "0 180", "180 0", "180 180"] {
@@ -773,8 +758,8 @@ test "an idle worker takes up what an amendment brings" with scenarios {
     expect run_command("amend scan --seed high 180 180 --skip 0 0").exit_code == 0
     wait(10m)
     expect idle.exit_code() is none
-      and run_command("status scan").stdout.lines()[0]
-        == "in progress: 3 of 4 points have an energy, with 1 running and 0 owed; 2 set aside"
+    expect run_command("status scan").stdout
+      .starts_with(progress_line(3, of: 4, running: 1, owed: 0, set_aside: 2))
   })
 }
 
@@ -783,7 +768,7 @@ test "an older scan can be given a seed, and has checksums from then on" with sc
     write_file("scan/shapes/run-1", two_atoms)
     expect run_command("amend scan --seed low 180 180").exit_code == 0
     expect run_command("shape scan --at 0 0").stdout == two_atoms
-    expect run_command(work_command).stdout.starts_with("finished: 4 of 4 points")
+    expect has_filled_grid(run_command(work_command), 4)
     write_file("scan/shapes/run-4", "-3")
     expect is_refusal(run_command("shape scan --at 180 180"), "scan/shapes/run-4")
   })
@@ -797,7 +782,7 @@ test "a breakdown at a skipped point counts, unless it leaves the scan finished"
     wait(1s)
     expect run_command("amend scan --skip 0 0").exit_code == 0
     expect running.wait_for_exit(1m) == Int(has_more) and saved_scan().run_count == 1
-    finished = "finished: 0 of 4 points have an energy, after 1 run; 1 set aside\n"
+    finished = finished_line(0, of: 4, runs: 1, set_aside: 1)
     expect running.stdout() == if has_more { "" } else { finished }
 
     expect run_command("amend scan --unskip 0 0").exit_code == 0
@@ -868,34 +853,28 @@ fn finish_survey(correction: Str) -> Text {
   run_command("work scan --calculator survey-{correction}").stdout
 }
 
-fn survey_finished(points: Int, runs: Int) -> Text {
-  "finished: {points} of 6 points have an energy, after {runs} runs\n"
-}
-
-const survey_in_progress = "in progress: 5 of 6 points have an energy, with 0 running and"
-
 fn ancestors(angles: Str) -> List<Text> {
   run_command("ancestry scan --at {angles}").stdout.lines()[1..].map(row => "{row.cut(',').0}")
 }
 
 test "a redo owes an attempt from each neighbor, and asking again doubles none" with scenarios {
   with_survey(() => {
-    expect run_command("amend scan --redo 180 120") == printed(["{survey_in_progress} 3 owed"])
-    expect run_command("amend scan --redo -180 480") == printed(["{survey_in_progress} 3 owed"])
+    summary = progress_line(5, of: 6, running: 0, owed: 3)
+    expect run_command("amend scan --redo 180 120") == printed(summary)
+    expect run_command("amend scan --redo -180 480") == printed(summary)
     Exec.register("false", Script { code: 1 })
     broken = run_command("work scan --calculator false")
     expect broken.exit_code == 1 and broken.stdout == "" and broken.stderr.contains("breaking")
     status = run_command("status scan")
-    expect status.exit_code == 3
-      and status.stdout.lines() == [
-        "{survey_in_progress} 3 owed",
-        "owed after 1 breakdown: (180, 120) from (0, 120)",
-        "owed after 1 breakdown: (180, 120) from (180, 0)",
-        "owed after 1 breakdown: (180, 120) from (180, -120)",
-      ]
+    expect status.exit_code == 3 and status.stdout.starts_with(summary)
+    expect status.stdout.lines()[1..] == [
+      "owed after 1 breakdown: (180, 120) from (0, 120)",
+      "owed after 1 breakdown: (180, 120) from (180, 0)",
+      "owed after 1 breakdown: (180, 120) from (180, -120)",
+    ]
 
     expect run_command("amend scan --redo 0 120 --redo 0 0")
-      == printed(["{survey_in_progress} 8 owed"])
+      == printed(progress_line(5, of: 6, running: 0, owed: 8))
   })
 }
 
@@ -903,24 +882,24 @@ test "a redo is refused with the rest of its amendment, and obeys its window" wi
   with_survey(() => {
     expect run_command("amend scan --redo 180 120 --redo 90 0")
       == failure("(90, 0) isn't on the grid")
-    expect run_command("status scan") == CommandResult { stdout: survey_finished(5, 16) }
+    expect run_command("status scan") == printed(finished_line(5, of: 6, runs: 16))
     expect run_command("amend scan --redo 180 120 --window 1")
-      == printed(["{survey_in_progress} 1 owed; 2 set aside"])
+      == printed(progress_line(5, of: 6, running: 0, owed: 1, set_aside: 2))
   })
 }
 
 test "a redo before the work has begun adds nothing" with scenarios {
   with_scan("--seed low 0 0 --step 180 --second-step 120", () => {
     expect run_command("amend scan --redo 0 0 --redo 0 120")
-      == printed(["in progress: 0 of 6 points have an energy, with 0 running and 1 owed"])
-    expect finish_survey("") == survey_finished(5, 16)
+      == printed(progress_line(0, of: 6, running: 0, owed: 1))
+    expect finish_survey("") == finished_line(5, of: 6, runs: 16)
   })
 }
 
 test "a redo fills an empty cell, whose ancestry goes through a neighbor" with scenarios {
   with_survey(() => {
     expect run_command("amend scan --redo 180 120").exit_code == 0
-    expect finish_survey("180_120=-1.5") == survey_finished(6, 22)
+    expect finish_survey("180_120=-1.5") == finished_line(6, of: 6, runs: 22)
     expect ancestors("180 120") == ["run-17", "run-2", "run-1", "seed-0"]
   })
 }
@@ -928,7 +907,7 @@ test "a redo fills an empty cell, whose ancestry goes through a neighbor" with s
 test "a redo lowers a spike, and reopens its neighbors" with scenarios {
   with_survey(() => {
     expect run_command("amend scan --redo 0 -120").exit_code == 0
-    expect finish_survey("0_-120=-4.5") == survey_finished(5, 22)
+    expect finish_survey("0_-120=-4.5") == finished_line(5, of: 6, runs: 22)
     expect run_command("grid scan").stdout.lines()[1] == "0,-4.500000000,-5.000000000,-4.000000000"
     expect run_command("shape scan --at 0 -120").stdout == "shape of run 17"
   })
@@ -941,7 +920,7 @@ test "a redo that finds no energy, or only a higher one, changes no result" with
     before = reports.map(report => run_command(report).stdout)
     expect run_command("amend scan --redo {angles}").exit_code == 0
     expect reports.map(report => run_command(report).stdout) == before
-    expect finish_survey(correction) == survey_finished(5, 19)
+    expect finish_survey(correction) == finished_line(5, of: 6, runs: 19)
     expect reports.map(report => run_command(report).stdout) == before
   })
 }
@@ -950,7 +929,8 @@ test "a redo that finds the same energy gives the point its shape and parent" wi
   with_survey(() => {
     grid_before = run_command("grid scan")
     expect run_command("amend scan --redo 0 0").exit_code == 0
-    expect finish_survey("") == survey_finished(5, 19) and run_command("grid scan") == grid_before
+    expect finish_survey("") == finished_line(5, of: 6, runs: 19)
+      and run_command("grid scan") == grid_before
     expect ancestors("0 0") == ["run-17", "run-2", "run-1", "seed-0"]
     expect run_command("shape scan --at 0 0").stdout == "shape of run 17"
 
@@ -965,9 +945,10 @@ test "an attempt that's running at a redo is made once more" with scenarios {
     workers = List.filled_by(2, _ => start_command("work scan --calculator survey"))
     wait(1s)
     expect run_command("amend scan --redo 180 120")
-      == printed(["in progress: 5 of 6 points have an energy, with 2 running and 3 owed"])
+      == printed(progress_line(5, of: 6, running: 2, owed: 3))
     for running in workers {
-      expect running.wait_for_exit(10m) == 0 and running.stdout() == survey_finished(5, 21)
+      expect running.wait_for_exit(10m) == 0
+        and running.stdout() == finished_line(5, of: 6, runs: 21)
     }
   })
 }
@@ -1012,8 +993,7 @@ test "a scan that's begun again doesn't take the old calculator's answer" with s
     wait(1s)
     each(Riddance.all).apply()
     expect run_command("init scan --seed right 180 180 --step 180") == CommandResult {}
-    expect run_command("work scan --calculator sleeper").stdout
-      == "finished: 4 of 4 points have an energy, after 9 runs\n"
+    expect run_command("work scan --calculator sleeper").stdout == finished_line(4, of: 4, runs: 9)
     expect run_command("grid scan").stdout.count(",-1.000000000") == 4
     expect run_command("shape scan --at 180 180").stdout == "-1 0"
     expect outdated.exit_code() == 1 and outdated.stderr() == scan_is_gone
@@ -1034,8 +1014,7 @@ test "neither a busy worker nor an idle one carries on in a scan that's just lik
       expect outdated.wait_for_exit(10m) == 1 and outdated.stderr() == scan_is_gone
     }
 
-    expect run_command("status scan").stdout
-      == "in progress: 0 of 4 points have an energy, with 0 running and 1 owed\n"
+    expect run_command("status scan").stdout == progress_line(0, of: 4, running: 0, owed: 1)
   })
 }
 
@@ -1106,12 +1085,11 @@ test "whenever a scan is taken away, its commands leave alone whatever has its n
 test "a tolerance or a window may have a long exponent, but no more than nine places"
     with scenarios {
   with_scan("--seed low 0 0 --step 180 --tolerance 1.0E-0003", () => {
-    summary = "in progress: 0 of 4 points have an energy, with 0 running and 1 owed"
+    summary = progress_line(0, of: 4, running: 0, owed: 1)
     expect saved_scan().plan.tolerance == 0.001
-    expect run_command("amend scan --window 5.00000000000000E+0000") == printed([summary])
-    expect run_command("status scan")
-      == CommandResult { exit_code: 3, stdout: "{summary}\nwindow: 5.000000000\n" }
-    expect run_command("amend scan --window 25e-00001") == printed([summary])
+    expect run_command("amend scan --window 5.00000000000000E+0000") == printed(summary)
+    expect run_command("status scan") == printed("{summary}window: 5.000000000\n", exit_code: 3)
+    expect run_command("amend scan --window 25e-00001") == printed(summary)
     for window in ["1E-0010", "1E+9999"] {
       expect run_command("amend scan --window {window}") == CommandResult {
         exit_code: 2,
@@ -1119,8 +1097,7 @@ test "a tolerance or a window may have a long exponent, but no more than nine pl
       }
     }
 
-    expect run_command("status scan")
-      == CommandResult { exit_code: 3, stdout: "{summary}\nwindow: 2.500000000\n" }
+    expect run_command("status scan") == printed("{summary}window: 2.500000000\n", exit_code: 3)
     expect run_command("init other --seed low 0 0 --step 180 --tolerance=-1E-0003")
       == CommandResult {
         exit_code: 2,
@@ -1150,7 +1127,8 @@ test "only its value matters to a tolerance or a window" (amount: energy.Amount,
 // A scan that has finished with -99 at (180, 180), which is then redone.
 fn with_spike_redone(scene: fn()) {
   with_scan("--seed high 0 0 --step 180", () => {
-    expect run_command("work scan --calculator spike--99+-99").stdout.ends_with("after 9 runs\n")
+    expect run_command("work scan --calculator spike--99+-99").stdout
+      == finished_line(4, of: 4, runs: 9)
     expect run_command("amend scan --redo 180 180").exit_code == 0
     scene()
   })

@@ -40,7 +40,29 @@ pub fn hold_journal(seconds: Int) {
   wait(100ms)
 }
 
-pub fn printed(lines: [Text]) -> CommandResult { CommandResult { stdout: lines.join("\n") + "\n" } }
+// The two forms of the summary line. Sharing reports.stet's code would hide a slip in it.
+pub fn finished_line(solved: Int, of: Int, runs: Int, set_aside: Int = 0) -> Text {
+  noun = if runs == 1 { "run" } else { "runs" }
+  "finished: {solved} of {of} points have an energy, after {runs} {noun}{line_end(set_aside)}"
+}
+
+pub fn progress_line(solved: Int, of: Int, running: Int, owed: Int, set_aside: Int = 0) -> Text {
+  counts = "{running} running and {owed} owed"
+  "in progress: {solved} of {of} points have an energy, with {counts}{line_end(set_aside)}"
+}
+
+fn line_end(set_aside: Int) -> Text {
+  if set_aside == 0 { "\n" } else { "; {set_aside} set aside\n" }
+}
+
+// Whether a worker finished with an energy at each of this many points, in any number of runs.
+pub fn has_filled_grid(ended: CommandResult, points: Int) -> Bool {
+  ended.stdout == finished_line(points, of: points, runs: saved_scan().run_count)
+}
+
+pub fn printed(stdout: Str, exit_code: Int = 0) -> CommandResult {
+  CommandResult { exit_code, stdout }
+}
 
 pub fn failure(message: Str) -> CommandResult {
   CommandResult { exit_code: 1, stderr: "anglescan: {message}\n" }
