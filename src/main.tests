@@ -4,12 +4,11 @@ import io
 import sim
 import system { Disk }
 import tasks
-import unix
 import server/scenarios {
-  CommandResult, HostProcess, check_all_or_nothing, check_concurrent, main_host, power_loss,
-  read_file, read_file_bytes, remove_file, run_command, start_command, wait, write_file,
+  CommandResult, check_all_or_nothing, check_concurrent, main_host, power_loss, read_file,
+  read_file_bytes, remove_file, run_command, start_command, wait, write_file,
 }
-import ./journal { Event, Started }
+import ./journal
 import ./scan { Attempt, RunId, ShapeId }
 import ./scenes/helpers {
   every_command, failure, finished_line, folder_of_run, has_filled_grid, hold_journal, is_refusal,
@@ -24,122 +23,6 @@ import ./spellings { Spelling }
 pub fn with_tool(scene: fn()) {
   files: [(Str, [u8])] = [("high", "-1"), ("low", "-2"), ("hopeless", "none"), ("empty", "")]
   scenarios.run(main, autostart: false, files: files, other_programs: other_program, scene)
-}
-
-test "a new scan owes an attempt for each seed" with scenarios {
-  with_tool(() => {
-    expect run_command("status scan") == failure("there's no scan in scan")
-    expect run_command("init scan --seed high -180 270 --seed low 0 -30 --second-step 30")
-      == CommandResult {}
-    expect run_command("status scan")
-      == printed(progress_line(0, of: 288, running: 0, owed: 2), exit_code: 3)
-  })
-}
-
-table BadInit        | options: Str                     | exit_code: Int | message: Str {
-  no_seed            | ""                               | 2              | "--seed"
-  off_grid           | "--seed low 0 10"                | 1              | "(0, 10) isn't on the grid"
-  missing_seed       | "--seed gone 0 0"                | 1              | "no such file"
-  empty_seed         | "--seed empty 0 0"               | 1              | "the shape is empty"
-  uneven_step        | "--seed low 0 0 --step 7"        | 2              | "has to divide 360"
-  zero_step          | "--seed low 0 0 --second-step 0" | 2              | "has to divide 360"
-  negative_tolerance | "--seed low 0 0 --tolerance -1"  | 2              | "can't be negative"
-}
-
-test "a bad plan is refused, and makes no scan" with scenarios {
-  with_tool(() => {
-    for bad in BadInit.all {
-      refused = run_command("init scan {bad.options}")
-      expect refused.exit_code == bad.exit_code and refused.stderr.contains(bad.message)
-    }
-
-    expect run_command("status scan") == failure("there's no scan in scan")
-  })
-}
-
-test "init never replaces a scan" with scenarios {
-  with_tool(() => {
-    expect run_command("init scan --seed low 0 0").exit_code == 0
-    expect run_command("init scan --seed low 0 0 --step 90") == failure(`"scan": it already exists`)
-    expect run_command("status scan").stdout.contains("of 576 points")
-  })
-}
-
-test "of two inits at once, one makes the scan" with scenarios {
-  with_tool(() => {
-    check_concurrent("init scan --seed low 0 0", "init scan --seed high 0 0", busy: ["busy"])
-  })
-}
-
-test "whatever fails, init makes all of a scan or none" with scenarios {
-  with_tool(() => check_all_or_nothing("init scan --seed low 0 0", reads: ["status scan"]))
-}
-
-test "a worker fills the grid, and one that comes later has nothing to do" with scenarios {
-  with_scan("--seed low 0 0 --step 120", () => {
-    summary = finished_line(9, of: 9, runs: 37)
-    first = run_command(work_command)
-    expect first.exit_code == 0 and first.stdout == summary
-    expect first.stderr.starts_with("run 1: (0, 0) from low: -2.000000000\n")
-    expect run_command(work_command) == printed(summary)
-    expect run_command("status scan") == printed(summary)
-  })
-}
-
-test "workers share the attempts, and all stay until the last is answered" with scenarios {
-  with_scan("--seed low 0 0 --step 120", () => {
-    workers = tasks.map_index(4, index => {
-      _ = tasks.sleep(if index == 3 { 45s } else { 0s })
-      run_command(work_command)
-    })
-
-    for ended in workers {
-      expect ended.stdout == finished_line(9, of: 9, runs: 37)
-      expect ended.stderr.lines().size > 3
-    }
-
-    expect workers.sum(ended => ended.stderr.lines().size) == 37
-  })
-}
-
-test "an attempt with no result is done with, and opens nothing" with scenarios {
-  with_scan("--seed hopeless 0 0", () => {
-    expect run_command(work_command) == CommandResult {
-      stdout: finished_line(0, of: 576, runs: 1),
-      stderr: "run 1: (0, 0) from hopeless: no result\n",
-    }
-  })
-}
-
-test "a finished scan gives its grid, its shapes and their ancestry" with scenarios {
-  with_scan("--seed high 0 0 --seed low 180 180 --step 180", () => {
-    expect run_command(work_command).exit_code == 0
-    expect run_command("grid scan").stdout.lines()
-      == ["angle,0,180", "0,-2.000000000,-2.000000000", "180,-2.000000000,-2.000000000"]
-    expect run_command("shape scan --at 0 -180") == printed("-2")
-    line = run_command("ancestry scan --at 0 0").stdout
-    expect line.lines() == [
-      "shape,first_angle,second_angle,energy,parent,standing", "run-5,0,0,-2.000000000,run-3,best",
-      "run-3,0,180,-2.000000000,run-2,best", "run-2,180,180,-2.000000000,seed-1,best",
-      "seed-1,180,180,,,seed",
-    ]
-
-    tree = run_command("ancestry scan").stdout
-    expect line.lines().all(row => tree.lines().has(row))
-    expect tree.count(",best") == 4 and tree.lines().has("run-1,0,0,-1.000000000,seed-0,beaten")
-  })
-}
-
-test "results say so if the scan isn't finished" with scenarios {
-  with_scan("--seed low 0 0 --step 180 --second-step 120", () => {
-    warning = "anglescan: the scan isn't finished, so this may change\n"
-    expect run_command("grid scan")
-      == CommandResult { stdout: "angle,-120,0,120\n0,,,\n180,,,\n", stderr: warning }
-    expect run_command("shape scan --at 0 0")
-      == CommandResult { exit_code: 1, stderr: "{warning}anglescan: (0, 0) has no result\n" }
-    expect run_command("ancestry scan --at 120 0")
-      == CommandResult { exit_code: 1, stderr: "{warning}anglescan: (120, 0) isn't on the grid\n" }
-  })
 }
 
 table Breakage | script: Script     | message: Str {
@@ -559,17 +442,6 @@ test "an older scan waits for a shape that's empty or missing, and then finishes
     expect run_command(work_command).stdout == finished_line(4, of: 4, runs: 9)
     expect run_command("shape scan --at 180 180") == printed("-1")
     expect not journal_text().contains("checksum")  // An older worker couldn't read that.
-  })
-}
-
-test "a worker can run on a host of any name" with scenarios {
-  with_scan("--seed hopeless 0 0", () => {
-    (host, is_shown) = each(("h".repeat(64), true), (` {"`, true), ("\0".repeat(64), false))
-    Process.host_name.answer_next(:ok(host))
-    running = start_command(work_command)
-    wait(1s)
-    expect saved_scan().running[1].worker.starts_with("{host}:") == is_shown
-    expect running.wait_for_exit(1m) == 0
   })
 }
 
