@@ -2,8 +2,6 @@
 import exec { Script }
 import io
 import sim
-import system { Disk }
-import tasks
 import server/scenarios {
   CommandResult, check_all_or_nothing, check_concurrent, main_host, power_loss, read_file,
   read_file_bytes, remove_file, run_command, start_command, wait, write_file,
@@ -11,8 +9,8 @@ import server/scenarios {
 import ./journal
 import ./scan { ShapeId }
 import ./scenes/helpers {
-  every_command, failure, finished_line, folder_of_run, has_filled_grid, hold_journal, is_refusal,
-  journal_text, printed, progress_line, run_file, saved_scan, start_slow_worker, started_runs,
+  every_command, failure, finished_line, folder_of_run, has_filled_grid, is_refusal, journal_text,
+  printed, progress_line, run_file, saved_scan, scan_is_gone, start_slow_worker, started_runs,
   with_scan, work_command, write_journal,
 }
 import ./scenes/programs { other_program }
@@ -23,72 +21,6 @@ import ./spellings { Spelling }
 pub fn with_tool(scene: fn()) {
   files: [(Str, [u8])] = [("high", "-1"), ("low", "-2"), ("hopeless", "none"), ("empty", "")]
   scenarios.run(main, autostart: false, files: files, other_programs: other_program, scene)
-}
-
-test "a slow run keeps its claim, and a dead worker's is taken over" with scenarios {
-  with_scan("--seed low 0 0 --step 180", () => {
-    slow = start_slow_worker()
-    idle = start_command(work_command)
-    wait(10m)
-    expect idle.exit_code() is none and idle.stderr() == ""
-    status = run_command("status scan")
-    expect status.exit_code == 3
-    summary = progress_line(0, of: 4, running: 1, owed: 0)
-    expect status.stdout.starts_with("{summary}run 1: (0, 0) from low: claimed by ")
-
-    slow.signal(each(:kill, :term, :int))
-    expect idle.wait_for_exit(10m) == 0
-    expect idle.stdout() == finished_line(4, of: 4, runs: 10)
-    expect slow.exit_code() is some(code) and code != 0 and slow.stdout() == ""
-  })
-}
-
-test "an answer is recorded if its worker is stopped as it waits for its turn" with scenarios {
-  with_scan("--seed high 0 0 --step 180", () => {
-    stopped = start_command(work_command)
-    wait(1s)
-    hold_journal(11)
-    wait(10s)
-    stopped.signal(each(:term, :int, :hup))
-    wait(500ms)
-    expect stopped.exit_code() is none and not journal_text().contains("solved")
-    expect stopped.wait_for_exit(1m) is some(code) and code != 0
-    expect run_command("status scan").stdout == progress_line(1, of: 4, running: 0, owed: 2)
-  })
-}
-
-test "an answer is recorded however soon after it its worker is stopped" with scenarios {
-  with_scan("--seed high 0 0 --step 180", () => {
-    // This calculator uses no files itself, so each operation that's counted comes after its exit.
-    Exec.register("quiet", Script { steps: [:sleep(10s)] })
-    stopped = start_command("work scan --calculator quiet")
-    wait(1s)
-    for name in ["energy", "shape"] { write_file(run_file(1, name), "-1") }
-    operation = each(1..=40)
-    (_, was_recorded) = sim.pause_at_file_operation(
-      operation,
-      1m,
-      () => wait(15s),
-      _ => {
-        stopped.signal(:term)
-        not saved_scan().best.is_empty()
-      },
-    )
-
-    if operation == 40 { expect was_recorded == true }  // So no earlier operation was left out.
-    expect stopped.wait_for_exit(1m) is some(code) and code != 0
-    expect run_command("grid scan").stdout == "angle,0,180\n0,-1.000000000,\n180,,\n"
-  })
-}
-
-test "a worker whose claim was removed can't report" with scenarios {
-  with_scan("--seed low 0 0 --step 180", () => {
-    robbed = start_command(work_command)
-    wait(1s)
-    remove_file("scan/claims/1")
-    expect run_command(work_command).stdout == finished_line(4, of: 4, runs: 10)
-    expect robbed.stderr() == "anglescan: run 1 lost its claim, so its answer wasn't recorded\n"
-  })
 }
 
 test "a damaged journal is refused, and left as it is" with scenarios {
@@ -277,52 +209,6 @@ test "an older scan waits for a shape that's empty or missing, and then finishes
     expect run_command(work_command).stdout == finished_line(4, of: 4, runs: 9)
     expect run_command("shape scan --at 180 180") == printed("-1")
     expect not journal_text().contains("checksum")  // An older worker couldn't read that.
-  })
-}
-
-fn run_two_workers() -> List<CommandResult> { tasks.map_index(2, _ => run_command(work_command)) }
-
-fn check_recovery(run_with_faults: fn() -> List<CommandResult>) {
-  with_scan("--seed high 0 0 --seed low 180 180 --step 180", () => {
-    workers = run_with_faults()
-    before = saved_scan()
-    if workers.any(ended => ended.exit_code == 0) { expect before.is_finished() }
-
-    expect run_command(work_command).exit_code == 0
-    after = saved_scan()
-    expect after.is_finished() and after.best.size == 4
-    for id, win in before.wins { expect after.wins.get(id) == win }
-    for _, win in after.best {
-      expect win.energy == -2 and read_file("scan/shapes/run-{win.run}") == "-2"
-    }
-  })
-}
-
-test "whatever fails while workers run, another finishes with the right results" with scenarios {
-  set_time_limit(120s)
-  check_recovery(() => simulate(() => run_two_workers()))
-}
-
-test "a line whose sync failed isn't built on, even if the first cut fails too" with scenarios {
-  check_recovery(() => {
-    // This leaves no shape to save, so the next sync is that of the run's last line.
-    Exec.register("broken", Script { steps: [:sleep(10s)], code: 7 })
-    unlucky = start_command("work scan --calculator broken")
-    wait(1s)
-    saved = journal_text()
-    main_host().edit_disk(disk => disk.failing_syncs = 1)
-    Disk.truncate_and_reopen.answer_next(:failed(:other))
-    expect unlucky.wait_for_exit(1m) == 1
-
-    // Both faults were met: the journal was cut back twice, to where that line began.
-    expect unlucky.stderr().starts_with(`anglescan: "scan/journal"`)
-    expect Disk.truncate_and_reopen.calls.map(cut => cut.args.size) == [saved.size, saved.size]
-
-    workers = run_two_workers()
-    expect workers.all(ended => ended.exit_code == 0)
-    main_host().edit_disk(disk => disk.lose_added_bytes())
-    power_loss()
-    workers
   })
 }
 
@@ -689,8 +575,6 @@ fn Riddance.apply(self) {
   expect run_command(@arguments, program: @program) == CommandResult {}
 }
 
-const scan_is_gone = "anglescan: the scan in scan is gone or replaced\n"
-
 test "a scan that's begun again doesn't take the old calculator's answer" with scenarios {
   with_tool(() => {
     write_file("wrong", "-99 2")
@@ -870,88 +754,6 @@ test "a run that began before its point's latest redo gets no remark" with scena
     expect run_command("amend scan --redo 180 180").exit_code == 0
     expect running.wait_for_exit(10m) == 0
     expect running.stderr().lines().map(line => line.ends_with(keeps_spike)) == [false, true, true]
-  })
-}
-
-const waiting_line = "waiting for the journal, which another command holds; if a worker is suspended, resume it or kill it\n"
-
-test "a command that has waited ten seconds for the journal says what to do" with scenarios {
-  (seconds, notice) = each((2, ""), (12, waiting_line))
-  with_scan("--seed low 0 0 --step 180", () => {
-    expect run_command(work_command).exit_code == 0
-    usual = every_command.map(command => run_command(command).stdout)
-    hold_journal(seconds)
-    held_up = every_command.map(command => start_command(command))
-    wait(1s * seconds - 1s)
-    for waiting in held_up {
-      expect waiting.exit_code() is none and waiting.stdout() == "" and waiting.stderr() == notice
-    }
-
-    for index, waiting in held_up {
-      expect waiting.wait_for_exit(2s) == 0
-      expect waiting.stdout() == usual[index] and waiting.stderr() == notice
-    }
-  })
-}
-
-// An idle worker may be up to two seconds into a hold before it begins to wait.
-type Hold = Int where 1 <= it <= 9 or 13 <= it <= 25
-type Holds = List<Hold> where it.size <= 2
-
-test "each long wait for the journal is told once, and nobody reads it meanwhile" (
-  holds: Holds,
-  choice: u8,
-) with scenarios {
-  set_time_limit(120s)
-  command = every_command[1 + choice % (every_command.size - 1)]  // Any but `work`.
-  with_scan("--seed low 0 0 --step 180", () => {
-    _ = start_slow_worker()
-    idle = start_command(work_command)
-    for seconds in holds {
-      wait(5s)
-      usual = run_command(command)
-      hold_journal(seconds)
-      notice = if seconds > 10 { waiting_line } else { "" }
-      expect run_command(command) == CommandResult { ..usual, stderr: "{notice}{usual.stderr}" }
-    }
-
-    wait(15s)
-    expect idle.exit_code() is none
-    expect idle.stderr() == waiting_line.repeat(holds.count(seconds => seconds > 10))
-  })
-}
-
-test "a busy worker outwaits a journal that's held for an hour, and records its answer"
-    with scenarios {
-  with_scan("--seed hopeless 0 0", () => {
-    busy = start_command(work_command)
-    wait(1s)
-    hold_journal(3_600)
-    expect busy.wait_for_exit(2h) == 0
-    expect busy.stderr() == "{waiting_line}run 1: (0, 0) from hopeless: no result\n"
-  })
-}
-
-test "a worker that has been stopped still waits for the journal, to report its run"
-    with scenarios {
-  with_scan("--seed low 0 0 --step 180", () => {
-    stopped = start_slow_worker()
-    hold_journal(12)
-    stopped.signal(:term)
-    expect stopped.wait_for_exit(1m) is some(code) and code != 0
-    expect stopped.stderr().starts_with(waiting_line) and saved_scan().running.is_empty()
-  })
-}
-
-test "a worker that's waiting for the journal as that's removed says that the scan is gone"
-    with scenarios {
-  with_scan("--seed low 0 0 --step 180", () => {
-    outdated = start_command(work_command)
-    wait(5s)
-    hold_journal(9)
-    wait(7s)
-    remove_file("scan/journal")  // `rm -r` may come to this long before it removes the folder.
-    expect outdated.wait_for_exit(1m) == 1 and outdated.stderr() == scan_is_gone
   })
 }
 

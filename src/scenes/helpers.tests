@@ -68,6 +68,8 @@ pub fn failure(message: Str) -> CommandResult {
   CommandResult { exit_code: 1, stderr: "anglescan: {message}\n" }
 }
 
+pub const scan_is_gone = "anglescan: the scan in scan is gone or replaced\n"
+
 // Whether the command failed, and named this file as the cause.
 pub fn is_refusal(ended: CommandResult, file: Str) -> Bool {
   ended.exit_code == 1 and ended.stdout == "" and ended.stderr.contains(`"` + file + `"`)
