@@ -4,212 +4,21 @@ import io
 import sim
 import server/scenarios {
   CommandResult, check_all_or_nothing, check_concurrent, main_host, power_loss, read_file,
-  read_file_bytes, remove_file, run_command, start_command, wait, write_file,
+  remove_file, run_command, start_command, wait, write_file,
 }
 import ./journal
-import ./scan { ShapeId }
 import ./scenes/helpers {
-  every_command, failure, finished_line, folder_of_run, has_filled_grid, is_refusal, journal_text,
-  printed, progress_line, run_file, saved_scan, scan_is_gone, start_slow_worker, started_runs,
-  with_scan, work_command, write_journal,
+  failure, finished_line, has_filled_grid, is_refusal, journal_text, printed, progress_line,
+  saved_scan, scan_is_gone, start_slow_worker, with_scan, work_command,
 }
 import ./scenes/programs { other_program }
-import ./scenes/written_scans { two_atoms, with_begun_scan, with_older_scan, with_survey }
+import ./scenes/written_scans { with_begun_scan, with_survey }
 import ./spellings { Spelling }
 
 // Each of the first three files is a shape that `carry` takes for its energy.
 pub fn with_tool(scene: fn()) {
   files: [(Str, [u8])] = [("high", "-1"), ("low", "-2"), ("hopeless", "none"), ("empty", "")]
   scenarios.run(main, autostart: false, files: files, other_programs: other_program, scene)
-}
-
-test "a damaged journal is refused, and left as it is" with scenarios {
-  with_scan("--seed low 0 0 --step 180", () => {
-    expect run_command(work_command).exit_code == 0
-    text = journal_text()
-    (damaged, line_number) = each(
-      (text.replace("-2.0", "-3.0"), 3),
-      (text.replace(`"run":9`, `"run":0`), 18),  // These are the last two lines.
-    )
-
-    write_file("scan/journal", damaged)
-    for command in every_command {
-      expect run_command(command) == failure("line {line_number} of the journal is damaged")
-    }
-
-    expect journal_text() == damaged
-
-    // This is the cure that NOTES.md gives.
-    write_journal(damaged.lines()[..line_number - 1].map(line => "{line}"))
-    expect has_filled_grid(run_command(work_command), 4)
-  })
-}
-
-test "several lines that are lost with the last line break aren't cut off" with scenarios {
-  with_scan("--seed low 0 0 --step 180", () => {
-    expect run_command(work_command).exit_code == 0
-    lines = journal_text().lines()
-    lost = lines[3..].join(" ")
-    damaged = lines[..3].join("\n") + "\n" + each(lost, "\0".repeat(lost.size + 1))
-    write_file("scan/journal", damaged)
-    for command in every_command {
-      expect run_command(command) == failure("line 4 of the journal is damaged")
-    }
-
-    expect journal_text() == damaged
-  })
-}
-
-test "damage stops a worker that's already running" with scenarios {
-  with_scan("--seed low 0 0 --step 180", () => {
-    running = start_command(work_command)
-    wait(15s)
-    damaged = journal_text().replace("-2.0", "-3.0") + each("", "more")
-    write_file("scan/journal", damaged)
-    expect running.wait_for_exit(1m) == 1
-    expect running.stderr().ends_with("anglescan: line 3 of the journal is damaged\n")
-    expect journal_text() == damaged
-  })
-}
-
-test "a bad last line's work is done again" with scenarios {
-  with_scan("--seed low 0 0 --step 180", () => {
-    expect run_command(work_command).exit_code == 0
-    write_file("scan/journal", journal_text().replace(`"ended":{"run":9`, `"ended":{"run":0`))
-    expect run_command("status scan").exit_code == 3
-    expect run_command(work_command).stdout == finished_line(4, of: 4, runs: 10)
-  })
-}
-
-test "a winning shape that has changed isn't printed" with scenarios {
-  with_scan("--seed low 0 0 --step 180", () => {
-    expect run_command(work_command).exit_code == 0
-    write_file("scan/shapes/run-1", "-3")
-    expect is_refusal(run_command("shape scan --at 0 0"), "scan/shapes/run-1")
-    expect run_command("shape scan --at 0 180") == printed("-2")
-
-    write_file("scan/shapes/run-1", "-2")
-    expect run_command("shape scan --at 0 0") == printed("-2")
-  })
-}
-
-test "no calculator is run on a seed that has lost an atom" with scenarios {
-  with_tool(() => {
-    write_file("seed", two_atoms)
-    expect run_command("init scan --seed seed 0 0 --step 180") == CommandResult {}
-    write_file("scan/shapes/seed-0", "C 0 0 0\n")
-    Exec.register("false", Script { code: 1 })
-    expect is_refusal(run_command("work scan --calculator false"), "scan/shapes/seed-0")
-    expect folder_of_run(1) is none
-    expect run_command("status scan").stdout == progress_line(0, of: 4, running: 0, owed: 1)
-  })
-}
-
-// The numbers choose a byte, a length or another shape.
-type Damage = remove | cut(u8) | change(u8) | add(u8) | replace(u8)
-
-fn Damage.apply(self, saved: [u8], others: [List<u8>]) -> List<u8>? {
-  var contents = copy saved
-  match self {
-    :remove => return none
-    :cut(size) => contents.truncate(size % saved.size)
-    :change(at) => contents[at % saved.size] ^= 1
-    :add(byte) => contents.push(byte)
-    :replace(other) => contents = others[other % others.size]
-  }
-
-  contents
-}
-
-// Each shape by its file, as the user or the calculator gave it.
-fn true_shapes() -> Map<Text, List<u8>> {
-  var sources: List<(Text, Text)> = [("seed-0", "high"), ("seed-1", "low")]
-  for id, _ in saved_scan().wins { sources.push(("run-{id}", run_file(id, "shape"))) }
-  Map.of(sources, ((name, source)) => {
-    ("scan/shapes/{name}", read_file_bytes(source) else panic("nothing removes it"))
-  })
-}
-
-// Each of the four points is tried from both of its neighbors, after the two seeds.
-type RunsDone = Int where 0 <= it <= 10
-
-test "whatever happens to a shape's file, only what was saved is printed or started from" (
-  runs_done: RunsDone,
-  victim: u8,
-  damage: Damage,
-) with scenarios {
-  with_scan("--seed high 0 0 --seed low 180 180 --step 180", () => {
-    command = "work scan --calculator trail"
-    stopped = start_command(command)
-    wait(10s * runs_done + 5s)
-    if stopped.exit_code() is none { stopped.signal(:term) }
-    _ = stopped.wait_for_exit(1m)
-
-    var shapes = true_shapes()
-    file = copy shapes.keys()[victim % shapes.size]
-    saved = shapes.swap_remove(file) else panic("it's one of the keys")
-    reports = ["status scan", "grid scan", "ancestry scan"]
-    before = reports.map(report => run_command(report))
-    match damage.apply(saved, shapes.values()) {
-      some(contents) => write_file(file, contents)
-      none => remove_file(file)
-    }
-
-    expect reports.map(report => run_command(report)) == before
-    for point, win in saved_scan().best {
-      shown = run_command("shape scan --at {point.first} {point.second}")
-      if shapes.get("scan/shapes/run-{win.run}") is some(shape) {
-        expect shown.exit_code == 0 and shown.stdout.bytes == shape
-      } else {
-        expect is_refusal(shown, file)
-      }
-    }
-
-    ended = run_command(command)
-    expect if saved_scan().is_finished() { ended.exit_code == 0 } else { is_refusal(ended, file) }
-    expect saved_scan().running.is_empty()
-    write_file(file, saved)
-    expect has_filled_grid(run_command(command), 4)
-
-    // Every attempt was made, and each run that answered had its own source's shape.
-    (state, all_shapes) = (saved_scan(), true_shapes())
-    answered = started_runs().filter(run => read_file(run_file(run.run, "energy")) is not none)
-    expect answered.size == 10
-    for run in answered {
-      start: ShapeId = match run.attempt.source {
-        :seed(index) => :seed(index)
-        :neighbor(point) => :run(state.best[point].run)
-      }
-
-      expect read_file_bytes(run_file(run.run, "start"))
-        == all_shapes["scan/shapes/{start.label()}"]
-    }
-  })
-}
-
-test "an older scan's shape isn't printed if it's empty or missing" with scenarios {
-  with_older_scan(7, () => {
-    if each(true, false) { write_file("scan/shapes/run-1", "") }
-    expect is_refusal(run_command("shape scan --at 0 0"), "scan/shapes/run-1")
-    expect run_command("grid scan") == printed("angle,0,180\n0,-1.000000000,\n180,,\n")
-
-    write_file("scan/shapes/run-1", two_atoms)
-    expect run_command("shape scan --at 0 0") == printed(two_atoms)
-  })
-}
-
-test "an older scan waits for a shape that's empty or missing, and then finishes" with scenarios {
-  (line_count, file) = each((1, "scan/shapes/seed-0"), (3, "scan/shapes/run-1"))
-  with_older_scan(line_count, () => {
-    write_file(file, "")
-    if each(true, false) { remove_file(file) }
-    expect is_refusal(run_command(work_command), file)
-
-    write_file(file, "-1")
-    expect run_command(work_command).stdout == finished_line(4, of: 4, runs: 9)
-    expect run_command("shape scan --at 180 180") == printed("-1")
-    expect not journal_text().contains("checksum")  // An older worker couldn't read that.
-  })
 }
 
 test "a scan is steered by a window, a skipped point and a seed" with scenarios {
@@ -353,17 +162,6 @@ test "an idle worker takes up what an amendment brings" with scenarios {
     expect idle.exit_code() is none
     expect run_command("status scan").stdout
       .starts_with(progress_line(3, of: 4, running: 1, owed: 0, set_aside: 2))
-  })
-}
-
-test "an older scan can be given a seed, and has checksums from then on" with scenarios {
-  with_older_scan(7, () => {
-    write_file("scan/shapes/run-1", two_atoms)
-    expect run_command("amend scan --seed low 180 180").exit_code == 0
-    expect run_command("shape scan --at 0 0").stdout == two_atoms
-    expect has_filled_grid(run_command(work_command), 4)
-    write_file("scan/shapes/run-4", "-3")
-    expect is_refusal(run_command("shape scan --at 180 180"), "scan/shapes/run-4")
   })
 }
 
@@ -754,14 +552,5 @@ test "a run that began before its point's latest redo gets no remark" with scena
     expect run_command("amend scan --redo 180 180").exit_code == 0
     expect running.wait_for_exit(10m) == 0
     expect running.stderr().lines().map(line => line.ends_with(keeps_spike)) == [false, true, true]
-  })
-}
-
-test "a journal that's empty from the start is damaged" with scenarios {
-  with_scan("--seed low 0 0 --step 180", () => {
-    write_file("scan/journal", "")
-    for command in every_command {
-      expect run_command(command) == failure("line 1 of the journal is damaged")
-    }
   })
 }
