@@ -1,9 +1,10 @@
 // A journal that has been damaged.
 import server/scenarios { run_command, start_command, wait, write_file }
 import ./helpers {
-  every_command, failure, finished_line, has_filled_grid, journal_text, with_scan, work_command,
-  write_journal,
+  every_command, failure, finished_line, has_filled_grid, journal_text, printed, progress_line,
+  with_scan, work_command, write_journal,
 }
+import ./written_scans { with_interrupted_scan }
 
 test "a damaged journal is refused, and left as it is" with scenarios {
   with_scan("--seed low 0 0 --step 180", () => {
@@ -24,6 +25,13 @@ test "a damaged journal is refused, and left as it is" with scenarios {
     // This is the cure that NOTES.md gives.
     write_journal(damaged.lines()[..line_number - 1].map(line => "{line}"))
     expect has_filled_grid(run_command(work_command), 4)
+  })
+}
+
+test "no grid is printed from a journal in which an energy has been changed" with scenarios {
+  with_interrupted_scan(() => {
+    write_journal(journal_text().lines()[..5].map(line => line.replace(":-1.0", ":-7.0")))
+    expect run_command("grid scan") == failure("line 3 of the journal is damaged")
   })
 }
 
@@ -69,5 +77,17 @@ test "a bad last line's work is done again" with scenarios {
     write_file("scan/journal", journal_text().replace(`"ended":{"run":9`, `"ended":{"run":0`))
     expect run_command("status scan").exit_code == 3
     expect run_command(work_command).stdout == finished_line(4, of: 4, runs: 10)
+  })
+}
+
+test "a half-written last line is passed over" with scenarios {
+  with_interrupted_scan(() => {
+    status = run_command("status scan")
+    expect status.exit_code == 3
+    expect status.stdout
+      == progress_line(3, of: 6, running: 1, owed: 3, set_aside: 2)
+        + "skipped: (0, 120)\n"
+        + `run 7: (180, 0) from (180, -120): claimed by "7"`
+        + "\n"
   })
 }

@@ -1,7 +1,10 @@
 // Making a new scan.
-import server/scenarios { CommandResult, check_all_or_nothing, check_concurrent, run_command }
+import server/scenarios {
+  CommandResult, check_all_or_nothing, check_concurrent, read_file, run_command,
+}
 import /src/main { with_tool }
-import ./helpers { failure, printed, progress_line }
+import ./helpers { failure, journal_text, printed, progress_line }
+import ./written_scans { with_interrupted_scan }
 
 test "a new scan owes an attempt for each seed" with scenarios {
   with_tool(() => {
@@ -39,6 +42,14 @@ test "init never replaces a scan" with scenarios {
     expect run_command("init scan --seed low 0 0").exit_code == 0
     expect run_command("init scan --seed low 0 0 --step 90") == failure(`"scan": it already exists`)
     expect run_command("status scan").stdout.contains("of 576 points")
+  })
+}
+
+test "init leaves a scan that has begun as it is" with scenarios {
+  with_interrupted_scan(() => {
+    before = journal_text()
+    expect run_command("init scan --seed low 0 0") == failure(`"scan": it already exists`)
+    expect journal_text() == before and read_file("scan/shapes/seed-0") == "first seed\n"
   })
 }
 

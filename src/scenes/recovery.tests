@@ -11,6 +11,7 @@ import ./helpers {
   finished_line, journal_text, progress_line, run_file, saved_scan, start_slow_worker, with_scan,
   work_command,
 }
+import ./written_scans { with_interrupted_scan }
 
 test "a slow run keeps its claim, and a dead worker's is taken over" with scenarios {
   with_scan("--seed low 0 0 --step 180", () => {
@@ -27,6 +28,22 @@ test "a slow run keeps its claim, and a dead worker's is taken over" with scenar
     expect idle.wait_for_exit(10m) == 0
     expect idle.stdout() == finished_line(4, of: 4, runs: 10)
     expect slow.exit_code() is some(code) and code != 0 and slow.stdout() == ""
+  })
+}
+
+test "a dead worker's run is owed again, and counts as a breakdown" with scenarios {
+  with_interrupted_scan(() => {
+    Exec.register("false", Script { code: 1 })
+    ended = run_command("work scan --calculator false --max-breakdowns 1")
+    expect ended.exit_code == 1 and ended.stdout == ""
+    expect ended.stderr.starts_with("run 7: its worker is gone, so its attempt is owed again\n")
+    status = run_command("status scan")
+    expect status.exit_code == 3
+    expect status.stdout
+      == progress_line(3, of: 6, running: 0, owed: 4, set_aside: 2)
+        + "skipped: (0, 120)\n"
+        + "owed after 1 breakdown: (180, 0) from (180, -120)\n"
+        + "owed after 1 breakdown: (180, -120) from (0, -120)\n"
   })
 }
 

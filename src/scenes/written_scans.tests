@@ -1,6 +1,6 @@
 // Scans that earlier builds wrote. They're kept byte for byte, since they have to go on working.
 import server/scenarios { write_file }
-import ./helpers { with_scan, write_journal }
+import ./helpers { journal_text, with_scan, write_journal }
 
 // Puts this journal and these shapes, each a name and its contents, in place of a new scan's.
 fn with_written_scan(lines: [Text], shapes: [(Str, Str)], scene: fn()) {
@@ -36,6 +36,26 @@ pub fn with_survey(scene: fn()) {
   ]
 
   with_written_scan(survey_journal, shapes, scene)
+}
+
+// A scan of 2 by 3 points, with a skipped point and a redone one. Its worker died partway through
+// the line that would have ended run 7.
+pub fn with_interrupted_scan(scene: fn()) {
+  shapes: [(Str, Str)] = [
+    ("seed-0", "first seed\n"),
+    ("seed-1", "second seed\n"),
+    ("run-1", "shape 1\n"),
+    ("run-2", "shape 2\n"),
+    ("run-3", "shape 3\n"),
+    ("run-4", "shape 4\n"),
+    ("run-6", "shape 6\n"),
+  ]
+
+  with_written_scan(interrupted_journal, shapes, () => {
+    write_file("scan/journal", journal_text() + `7d3e2b50 16 {"ended":{"run":7,"outcome":`)
+    write_file("scan/claims/7", "")
+    scene()
+  })
 }
 
 const older_journal: List<Text> = [
@@ -92,4 +112,22 @@ const survey_journal: List<Text> = [
   `06d56324 31 {"ended":{"run":15,"outcome":{"solved":-2.000000000}}}`,
   `ab33f6ef 32 {"started":{"run":16,"attempt":{"point":{"first":180,"second":120},"source":{"neighbor":{"first":180,"second":-120}}},"worker":"1"}}`,
   `c2ba616a 33 {"ended":{"run":16,"outcome":"no_result"}}`,
+]
+
+const interrupted_journal: List<Text> = [
+  `be2f4bea 1 {"grid":{"first_step":180,"second_step":120},"tolerance":0.500000000,"seeds":[{"point":{"first":0,"second":0},"name":"a.shape","checksum":"2f47ba482f6e5145e662403911714e01b51d42316e14d3cbabe6231789eb5b29"},{"point":{"first":180,"second":-120},"name":"b.shape","checksum":"1ef54c2d0674640545cf2d02ad9d0a29e635d0305bbbd651b03d59d4b311c697"}]}`,
+  `b31f4401 2 {"started":{"run":1,"attempt":{"point":{"first":0,"second":0},"source":{"seed":0}},"worker":"7"}}`,
+  `57dc329c 3 {"ended":{"run":1,"outcome":{"solved":-1.000000000},"shape_checksum":"3557404f8edebe9dcb1d831b2791065bc2a6ec0509be3ff802f698b8aeb9e83c"}}`,
+  `a07643bc 4 {"started":{"run":2,"attempt":{"point":{"first":180,"second":-120},"source":{"seed":1}},"worker":"7"}}`,
+  `ba2ae560 5 {"ended":{"run":2,"outcome":{"solved":-3.000000000},"shape_checksum":"a275e6f2d18fdf41a167873308f9770e42a2b33d8b093f6e0589162728eb0b26"}}`,
+  `879363ac 6 {"started":{"run":3,"attempt":{"point":{"first":0,"second":-120},"source":{"neighbor":{"first":180,"second":-120}}},"worker":"7"}}`,
+  `fb3570f9 7 {"ended":{"run":3,"outcome":{"solved":-2.500000000},"shape_checksum":"af077a4e1ec7d05931c4fc33345d43eaf819fe9d510d6fed0fc450cc6ad1362e"}}`,
+  `27225ffe 8 {"started":{"run":4,"attempt":{"point":{"first":0,"second":0},"source":{"neighbor":{"first":0,"second":-120}}},"worker":"7"}}`,
+  `f1080d4d 9 {"ended":{"run":4,"outcome":{"solved":-1.500000000},"shape_checksum":"ef62eb8b13eac2efd992816f1f72a53a36d205486f18e8e02b756327fbabee54"}}`,
+  `3c6f5679 10 {"started":{"run":5,"attempt":{"point":{"first":180,"second":120},"source":{"neighbor":{"first":180,"second":-120}}},"worker":"7"}}`,
+  `e352cbad 11 {"ended":{"run":5,"outcome":"no_result"}}`,
+  `bdaf5dd6 12 {"amended":{"at":0,"of":70,"text":"{\"skip\":[{\"first\":0,\"second\":120}],\"redo\":[{\"first\":0,\"second\":-120}]}"}}`,
+  `dafb54f6 13 {"started":{"run":6,"attempt":{"point":{"first":0,"second":-120},"source":{"neighbor":{"first":180,"second":-120}}},"worker":"7"}}`,
+  `595338dc 14 {"ended":{"run":6,"outcome":{"solved":-2.500000000},"shape_checksum":"ddc10c162062bfb22aba815682c3613e863251d9a2ff58026ff3bf53732be4a4"}}`,
+  `5f112a43 15 {"started":{"run":7,"attempt":{"point":{"first":180,"second":0},"source":{"neighbor":{"first":180,"second":-120}}},"worker":"7"}}`,
 ]
