@@ -7,7 +7,8 @@ pub type Amount = Decimal(9)
 // The range leaves room for the difference of any two.
 pub type Energy = Amount where -4_000_000_000 <= it <= 4_000_000_000
 
-pub type Tolerance = Amount where it >= 0, "can't be negative"
+// How far one energy may be from another. A tolerance is one, and so is a window.
+pub type Margin = Amount where it >= 0, "can't be negative"
 
 // An amount on the command line, where it isn't rounded.
 pub data Entered { amount: Amount }

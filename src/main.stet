@@ -28,13 +28,14 @@ type Action =
   | shape(folder: cli.File, Shape)  // print a point's winning shape
 
 data Init {
-  seeds: Seeds,                         // a starting shape and its two angles
-  step: Step = 15,                      // between the grid's angles
-  second_step: Step?,                   // for the second angle, if that's different
-  tolerance: Margin = usual_tolerance,  // only a greater improvement reopens a point's neighbors
+  seeds: Seeds,        // a starting shape and its two angles
+  step: Step = 15,     // between the grid's angles
+  second_step: Step?,  // for the second angle, if that's different
+  // only a greater improvement reopens a point's neighbors
+  tolerance: MarginOption = usual_tolerance,
 }
 
-type Margin = Entered where it.amount >= 0, "can't be negative"
+type MarginOption = Entered where it.amount >= 0, "can't be negative"
 type SeedOption = (cli.File, Int, Int)
 type Seeds = List<SeedOption> where it.size > 0, "is needed"
 
@@ -43,7 +44,7 @@ data Amend {
   skip: List<(Int, Int)>,    // set aside the attempts at this point
   unskip: List<(Int, Int)>,  // stop skipping this point
   redo: List<(Int, Int)>,    // calculate this point again from its neighbors, for a lower energy
-  window: Margin?,           // set aside attempts that start more than this above the lowest energy
+  window: MarginOption?,     // set aside attempts that start more than this above the lowest energy
   no_window: Bool,           // remove the window
 }
   where seeds.size + skip.size + unskip.size + redo.size > 0 or window is not none or no_window,

@@ -1,7 +1,7 @@
 // The rules of a scan: which attempts are owed, what a result changes, and when it's all finished.
 // Nothing here touches the outside world. Each worker applies the same events to a Scan of its own.
 import json { Json }
-import ./energy { Energy, Tolerance }
+import ./energy { Energy, Margin }
 import ./grid { Grid, Point }
 
 // A shape that the user supplied, and the point to try it at. `name` is only for reports.
@@ -10,7 +10,7 @@ pub data Seed { point: Point, name: Text, checksum: Checksum? = none }
 // The SHA-256 of a shape's file, in hex. Older scans have none.
 pub type Checksum = Text
 
-pub data Plan { grid: Grid, tolerance: Tolerance, seeds: List<Seed> }
+pub data Plan { grid: Grid, tolerance: Margin, seeds: List<Seed> }
 
 pub Plan is Json { is_saved = true }
 
@@ -23,7 +23,8 @@ pub fn Plan.has_checksums(self) -> Bool { @seeds.any(seed => seed.checksum is no
 pub data Attempt { point: Point, source: Source }
 pub type Source = seed(Int) | neighbor(Point)
 
-// One worker's go at an attempt. Runs are numbered from 1, and a number is never used again.
+// One worker's go at an attempt. Runs are numbered from 1, and no two in a journal share a number.
+// But one is given out again if the scan is begun again, or its journal is cut back or restored.
 pub data Run { id: RunId, attempt: Attempt, start: ShapeId, worker: Text }
 pub type RunId = Int
 pub type ShapeId = seed(Int) | run(RunId)
@@ -52,7 +53,7 @@ pub data Amendment {
   redo: List<Point> = [],
 }
 
-pub type WindowChange = keep | set(Tolerance) | remove
+pub type WindowChange = keep | set(Margin) | remove
 
 // A build refuses an amendment with a field that it doesn't know, so unused ones are left out.
 pub Amendment is Json {
@@ -75,7 +76,7 @@ pub type Scan {
   // The runs of each attempt that have gone unanswered since it last had an answer.
   pub readonly breakdowns: Map<Attempt, List<RunId>> = Map(),
   pub readonly skipped: Set<Point> = Set(),
-  pub readonly window: Tolerance? = none,
+  pub readonly window: Margin? = none,
   // The last run that had begun, anywhere, at each point's latest redo.
   pub readonly redone_after: Map<Point, RunId> = Map(),
   // This lets a claim say that there has been no amendment.
@@ -205,11 +206,11 @@ pub fn Scan.new(take plan: Plan) -> Scan {
 
   if not plan.seeds.all(seed => plan.grid.has(seed.point)) { fail Refusal.off_grid }
   var pending = Set<Attempt>()
-  owe_seeds(edit pending, plan.seeds, 0)
+  add_seed_attempts(edit pending, plan.seeds, 0)
   Scan { plan, pending }
 }
 
-fn owe_seeds(edit pending: Set<Attempt>, seeds: [Seed], first: Size) {
+fn add_seed_attempts(edit pending: Set<Attempt>, seeds: [Seed], first: Size) {
   claim every attempt: Attempt {
     pending.has(attempt)
       == ((old pending).has(attempt)
@@ -282,9 +283,9 @@ pub fn Scan.amend(edit self, amendment: Amendment) {
 
   first_new = @plan.seeds.size
   @plan.seeds.extend(amendment.seeds)
-  owe_seeds(edit @pending, @plan.seeds, first_new)
+  add_seed_attempts(edit @pending, @plan.seeds, first_new)
   for point in amendment.redo {
-    owe_from_neighbors(edit @pending, @plan.grid, @best, point)
+    add_redo_attempts(edit @pending, @plan.grid, @best, point)
     @redone_after[point] = @run_count
   }
 
@@ -299,7 +300,7 @@ pub fn Scan.amend(edit self, amendment: Amendment) {
   @amendment_count += 1
 }
 
-fn owe_from_neighbors(
+fn add_redo_attempts(
   edit pending: Set<Attempt>,
   layout: Grid,
   best: Map<Point, Win>,
@@ -406,7 +407,7 @@ pub fn Scan.start_run(edit self, attempt: Attempt, worker: Str) {
     }
   }
 
-  // It adds just one run, under a number that has never been used.
+  // It adds just one run, under a number that this scan hasn't used.
   claim every id, run in old @running { @running.get(id) == run }
   claim every id, _ in @running { (old @running).has(id) or id == @run_count }
   claim if succeeds {
@@ -521,7 +522,10 @@ pub fn Scan.end_run(edit self, id: RunId, outcome: Outcome, checksum: Checksum? 
   (attempt, parent) = (run.attempt, run.start)
   match outcome {
     :solved(found) => if @is_new_best(run, found) {
-      if @reopens(attempt.point, found) { owe_neighbors(edit @pending, @plan.grid, attempt.point) }
+      if @reopens(attempt.point, found) {
+        add_reopened_attempts(edit @pending, @plan.grid, attempt.point)
+      }
+
       win = Win { run: id, point: attempt.point, energy: found, parent, checksum }
       @best[win.point] = win
       @wins[id] = win
@@ -543,7 +547,7 @@ fn Scan.reopens(self, point: Point, found: Energy) -> Bool {
   was.energy - found > @plan.tolerance
 }
 
-fn owe_neighbors(edit pending: Set<Attempt>, layout: Grid, center: Point) {
+fn add_reopened_attempts(edit pending: Set<Attempt>, layout: Grid, center: Point) {
   claim every attempt: Attempt {
     pending.has(attempt)
       == ((old pending).has(attempt)

@@ -238,12 +238,12 @@ test "a skipped point keeps its energy, counts as the lowest, and is started fro
   expect scan.next_attempt(Set())?.source == :neighbor(corner)
 }
 
-table Spread  | low: Energy | high: Energy | window: Tolerance | set_aside: Int {
-  at_window   | -1          | 1            | 2                 | 0
-  just_beyond | -1          | 1            | 1.999999999       | 4
-  tie         | 1           | 1            | 0                 | 0
-  widest      | -4000000000 | 4000000000   | 7999999999        | 4
-  huge_window | -4000000000 | 4000000000   | 9000000000        | 0
+table Spread  | low: Energy | high: Energy | window: Margin | set_aside: Int {
+  at_window   | -1          | 1            | 2              | 0
+  just_beyond | -1          | 1            | 1.999999999    | 4
+  tie         | 1           | 1            | 0              | 0
+  widest      | -4000000000 | 4000000000   | 7999999999     | 4
+  huge_window | -4000000000 | 4000000000   | 9000000000     | 0
 }
 
 test "the window is measured from the lowest energy, whenever that comes, and spares seeds" {
@@ -393,7 +393,7 @@ test "however it's steered, a scan loses nothing once its limits are lifted" (
       :play(move) => scan.play(move)
       :skip(cell) => scan.amend(Amendment { skip: [points[cell % 16]] })
       :unskip(cell) => scan.amend(Amendment { unskip: [points[cell % 16]] })
-      :window(width) => scan.amend(Amendment { window: :set(Tolerance(width % 12)) })
+      :window(width) => scan.amend(Amendment { window: :set(Margin(width % 12)) })
       :no_window => scan.amend(Amendment { window: :remove })
       :redo(cell) => scan.redo(points[cell % 16])
     }
