@@ -337,8 +337,8 @@ spec fn loses_nothing(was: Scan, now: Scan) -> Bool {
     now.best.get(point) is some(best) and best.energy <= win.energy
   })
     and now.amendment_count >= was.amendment_count
-    and (if was.has_nothing_to_do() and now.amendment_count == was.amendment_count {
-      now.has_nothing_to_do()
+    and (if was.is_finished_spec() and now.amendment_count == was.amendment_count {
+      now.is_finished_spec()
     })
 }
 

@@ -185,7 +185,7 @@ fn print_lines(lines: [Text]) {
 fn show_status(scan_folder: ScanFolder) -> u8 {
   // It exits with 0 exactly when the scan that it read has nothing running or owed.
   claim if succeeds {
-    last ScanFolder.read returned seen and (result == 0) == seen.scan.has_nothing_to_do()
+    last ScanFolder.read returned seen and (result == 0) == seen.scan.is_finished_spec()
   }
 
   replay = scan_folder.read()

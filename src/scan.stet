@@ -1,5 +1,7 @@
 // The rules of a scan: which attempts are owed, what a result changes, and when it's all finished.
 // Nothing here touches the outside world. Each worker applies the same events to a Scan of its own.
+part specs/scan
+
 import json { Json }
 import ./energy { Energy, Margin }
 import ./grid { Grid, Point }
@@ -128,63 +130,10 @@ pub type Scan {
     }
   }
   claim every method {
-    if (old self).has_nothing_to_do() and @amendment_count == old @amendment_count {
-      @has_nothing_to_do() and @best == old @best
+    if (old self).is_finished_spec() and @amendment_count == old @amendment_count {
+      @is_finished_spec() and @best == old @best
     }
   }
-
-// Whether the limits hold this attempt back, given the present energies.
-pub spec fn Scan.sets_aside(self, attempt: Attempt) -> Bool {
-  @skipped.has(attempt.point)
-    or (attempt.source is :neighbor(point)
-      and @window is some(window)
-      and @best.get(point) is some(start)
-      and any _, win in @best { start.energy.units > win.energy.units + window.units })
-}
-
-// Limits hold back no more than the user asked for. Away from skipped points, that's nothing
-// without a window, and with one it's never a seed or an attempt from the lowest energy.
-pub proof fn limits_spare_the_rest(state: Scan, attempt: Attempt) {
-  require state.pending.has(attempt), not state.skipped.has(attempt.point)
-  claim if state.window is none or attempt.source is :seed(_) { not state.is_finished() }
-  claim if attempt.source is :neighbor(point)
-      and every _, win in state.best { state.best[point].energy <= win.energy } {
-    not state.is_finished()
-  }
-}
-
-pub spec fn Scan.owes(self, attempt: Attempt) -> Bool {
-  @pending.has(attempt) and not @sets_aside(attempt)
-}
-
-pub spec fn Scan.has_nothing_to_do(self) -> Bool {
-  @running.is_empty() and every attempt in @pending { @sets_aside(attempt) }
-}
-
-spec fn Plan.has_seed(self, index: Int, point: Point) -> Bool {
-  @seeds.get(index) is some(seed) and seed.point == point
-}
-
-spec fn has_source(plan: Plan, best: Map<Point, Win>, attempt: Attempt) -> Bool {
-  match attempt.source {
-    :seed(index) => plan.has_seed(index, attempt.point)
-    :neighbor(point) => best.has(point) and plan.grid.are_neighbors(point, attempt.point)
-  }
-}
-
-spec fn is_parent(
-  plan: Plan,
-  wins: Map<RunId, Win>,
-  parent: ShapeId,
-  point: Point,
-  child: RunId,
-) -> Bool {
-  match parent {
-    :seed(index) => plan.has_seed(index, point)
-    :run(id) =>
-      id < child and wins.get(id) is some(win) and plan.grid.are_neighbors(win.point, point)
-  }
-}
 
 pub fn Scan.new(take plan: Plan) -> Scan {
   claim succeeds == every seed in (old plan).seeds { (old plan).grid.has(seed.point) }
@@ -321,7 +270,7 @@ fn add_redo_attempts(
 }
 
 fn Scan.is_set_aside(self, attempt: Attempt) -> Bool {
-  claim result == @sets_aside(attempt)
+  claim result == @is_set_aside_spec(attempt)
 
   if @skipped.has(attempt.point) { return true }
   @window is some(window)
@@ -332,7 +281,7 @@ fn Scan.is_set_aside(self, attempt: Attempt) -> Bool {
 }
 
 pub fn Scan.is_owed(self, attempt: Attempt) -> Bool {
-  claim result == @owes(attempt)
+  claim result == @is_owed_spec(attempt)
 
   @pending.has(attempt) and not @is_set_aside(attempt)
 }
@@ -342,7 +291,7 @@ pub fn Scan.set_aside_count(self) -> Int { @pending.count(attempt => @is_set_asi
 pub fn Scan.owed_count(self) -> Int { @pending.size - @set_aside_count() }
 
 pub fn Scan.is_finished(self) -> Bool {
-  claim result == @has_nothing_to_do()
+  claim result == @is_finished_spec()
 
   @running.is_empty() and @pending.all(attempt => @is_set_aside(attempt))
 }
@@ -354,15 +303,15 @@ pub fn Scan.next_run_id(self) -> RunId { @run_count + 1 }
 // `own_breakdowns` has the runs in which the asking worker's calculator broke down.
 pub fn Scan.next_attempt(self, own_breakdowns: Set<RunId>) -> Attempt? {
   claim if result is some(attempt) {
-    @owes(attempt) and (@running.is_empty() or not @broke_down_in(attempt, own_breakdowns))
+    @is_owed_spec(attempt) and (@running.is_empty() or not @broke_down_in(attempt, own_breakdowns))
   } else {
     every attempt in @pending {
-      @sets_aside(attempt) or @broke_down_in(attempt, own_breakdowns)
+      @is_set_aside_spec(attempt) or @broke_down_in(attempt, own_breakdowns)
     }
   }
 
   // Workers never all wait for each other.
-  claim if result is none and @running.is_empty() { @has_nothing_to_do() }
+  claim if result is none and @running.is_empty() { @is_finished_spec() }
 
   var choices = @pending.keys()
   choices.retain(attempt => {
@@ -376,10 +325,6 @@ pub fn Scan.next_attempt(self, own_breakdowns: Set<RunId>) -> Attempt? {
       :neighbor(point) => (breakdowns, @best[point].energy.units)
     }
   })
-}
-
-spec fn Scan.broke_down_in(self, attempt: Attempt, runs: Set<RunId>) -> Bool {
-  any id in runs { (@breakdowns.get(attempt) else []).has(id) }
 }
 
 // A run in progress may open more work, so a worker waits for that and doesn't repeat what it has
@@ -399,7 +344,7 @@ pub fn Scan.excuses_breakdown(self, attempt: Attempt) -> Bool {
 // Gives an owed attempt to a worker.
 pub fn Scan.start_run(edit self, attempt: Attempt, worker: Str) {
   // The attempt goes from owed to running, so nobody else can start it, and no other is lost.
-  claim succeeds == (old self).owes(attempt)
+  claim succeeds == (old self).is_owed_spec(attempt)
   claim if fails { identical(self, old self) }
   claim if succeeds {
     every other: Attempt {
@@ -443,13 +388,6 @@ pub fn Scan.saved_checksum(self, shape: ShapeId) -> Checksum? {
   match shape {
     :seed(index) => @plan.seeds[index].checksum
     :run(id) => @wins[id].checksum
-  }
-}
-
-spec fn Scan.starts_from_best(self, run: Run) -> Bool {
-  match run.attempt.source {
-    :seed(index) => run.start == :seed(index)
-    :neighbor(point) => @best.get(point) is some(win) and run.start == :run(win.run)
   }
 }
 
@@ -561,41 +499,6 @@ fn add_reopened_attempts(edit pending: Set<Attempt>, layout: Grid, center: Point
   for point in layout.neighbors(center) {
     pending.add(Attempt { point, source: :neighbor(center) })
   }
-}
-
-// Whether `attempt` becomes pending when `run` ends with this outcome.
-spec fn Scan.calls_for(self, run: Run, outcome: Outcome, attempt: Attempt) -> Bool {
-  here = run.attempt.point
-  match outcome {
-    :solved(found) => attempt.source == :neighbor(here)
-      and @plan.grid.are_neighbors(here, attempt.point)
-      and if @best.get(here) is some(was) {
-        found.units + @plan.tolerance.units < was.energy.units
-      } else {
-        true
-      }
-    :no_result => false
-    :unanswered => attempt == run.attempt
-  }
-}
-
-spec fn Scan.best_after(
-  self,
-  run: Run,
-  outcome: Outcome,
-  checksum: Checksum?,
-  point: Point,
-) -> Win? {
-  was = @best.get(point)
-  :solved(found) = outcome else return was
-  if point != run.attempt.point { return was }
-  if was is some(win) {
-    is_redone =
-      @redone_after.get(point) is some(last_old) and last_old >= win.run and run.id > last_old
-    if win.energy < found or (win.energy == found and not is_redone) { return was }
-  }
-
-  Win { run: run.id, point, energy: found, parent: run.start, checksum }
 }
 
 // The point's winning shape, then its parent, and so on back to one that came from a seed. It's

@@ -77,7 +77,7 @@ fn own_name() -> Text {
 }
 
 fn Worker.find_work(edit self) -> Next {
-  claim if succeeds and result is :finished { @replica.replay.scan.has_nothing_to_do() }
+  claim if succeeds and result is :finished { @replica.replay.scan.is_finished_spec() }
 
   // A run comes with the shape that was read, and so checked, for it.
   claim if succeeds and result is :calculate(held) {
