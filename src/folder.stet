@@ -126,18 +126,20 @@ pub fn ScanFolder.read(self) -> Replay {
   Replay(contents)
 }
 
-pub fn checksum_of(contents: [u8]) -> Checksum { codec.hex(sha256.sha256(contents)) }
+pub fn shape_checksum(contents: [u8]) -> Checksum { codec.hex(sha256.sha256(contents)) }
 
 // Fails unless the file holds what was saved. In an older scan, all that's known of that is that it
 // wasn't empty.
 pub fn ScanFolder.read_shape(self, state: Scan, shape: ShapeId) -> List<u8> {
   claim if succeeds { not result.is_empty() }
-  claim if succeeds and state.saved_checksum(shape) is some(saved) { checksum_of(result) == saved }
+  claim if succeeds and state.saved_checksum(shape) is some(saved) {
+    shape_checksum(result) == saved
+  }
 
   file = @shape_file(shape)
   contents = io.read(file)
   @check_in_place()
-  has_changed = state.saved_checksum(shape) is some(saved) and checksum_of(contents) != saved
+  has_changed = state.saved_checksum(shape) is some(saved) and shape_checksum(contents) != saved
   if contents.is_empty() or has_changed {
     fail error.other("{file.display()} is damaged, and isn't the shape that was saved")
   }

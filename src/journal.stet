@@ -8,7 +8,7 @@
 //
 // An amendment may be too long for a line, so its JSON is cut into parts, with a line for each.
 // Only the last of them changes the scan, so one that's cut short counts for nothing.
-part proofs/journal
+part specs/journal, proofs/journal
 
 import codec
 import crc
@@ -158,7 +158,7 @@ fn Replay.read_line(edit self, line: [u8]) -> Bool {
 // If it's too long, or another line's JSON begins in it, then it's several that have lost their
 // line breaks. A crash can't leave that, since all but the last of them had been saved.
 fn could_be_one_line(line: [u8]) -> Bool {
-  claim result == is_one_line(line)
+  claim result == could_be_one_line_spec(line)
 
   line.size <= max_line_size and not line[min(line.size, max_header_size)..].contains(` {"`)
 }
@@ -166,7 +166,7 @@ fn could_be_one_line(line: [u8]) -> Bool {
 // Applies a new event, and returns the line that has to be added to the journal for it.
 pub fn Replay.add(edit self, event: Event) -> Text {
   claim @contents == old @contents + result.bytes
-  claim applied((old self).state(), event) is some(next) and identical(next, @state())
+  claim state_after_event((old self).state(), event) is some(next) and identical(next, @state())
   claim if event is :amended(given) { follows_part((old self).state(), given, @state()) }
 
   // A worker learns of its own event as the others will, by reading the line.
@@ -227,22 +227,6 @@ fn apply_part(edit state: Scan, edit draft: List<u8>, given: Part) {
   draft.clear()
 }
 
-// This is for claims, which can't call a function that edits its argument.
-fn applied(state: State, event: Event) -> State? {
-  claim if result is some(next) { loses_nothing(state.scan, next.scan) }
-
-  var next = copy state
-  apply(edit next.scan, edit next.draft, event) catch _ { return none }
-  next
-}
-
-// This is for claims too.
-pub fn amended(state: Scan, amendment: Amendment) -> Scan? {
-  var next = copy state
-  next.amend(amendment) catch _ { return none }
-  next
-}
-
 fn decode_plan(body: [u8]) -> Plan? {
   claim every plan: Plan {
     if json.spells(body, plan) { result == plan }
@@ -267,8 +251,8 @@ fn decode_amendment(body: [u8]) -> Amendment? {
   json.decode_saved<Amendment>(body) catch _ { return none }
 }
 
-fn checksum(contents: [u8]) -> Text {
-  claim result.bytes == checksum_of(contents)
+fn line_checksum(contents: [u8]) -> Text {
+  claim result.bytes == line_checksum_spec(contents)
 
   codec.hex(crc.crc32(0, contents).be_bytes())
 }
@@ -276,141 +260,23 @@ fn checksum(contents: [u8]) -> Text {
 fn frame(line_number: Int, body: Str) -> Text {
   proved require not body.bytes.has('\n')
   claim result.bytes.find('\n') == result.size - 1
-  claim body_of(result.bytes[..result.size - 1], line_number) == body.bytes
+  claim unframe_spec(result.bytes[..result.size - 1], line_number) == body.bytes
 
   numbered = "{line_number} {body}"
-  "{checksum(numbered)} {numbered}\n"
+  "{line_checksum(numbered)} {numbered}\n"
 }
 
 // Returns a line's JSON, if its checksum and its number are right.
 fn unframe(line: [u8], line_number: Int) -> [u8]? {
-  claim result == body_of(line, line_number)
+  claim result == unframe_spec(line, line_number)
 
   (number, body) = (try strip_checksum(line)).cut(' ')
   if number.to_int() == line_number { body } else { none }
 }
 
 fn strip_checksum(line: [u8]) -> [u8]? {
-  claim result == checked_part(line)
+  claim result == strip_checksum_spec(line)
 
   (sum, some(numbered)) = line.cut(' ') else return none
-  if sum == checksum(numbered).bytes { numbered } else { none }
-}
-
-// The rest of this file says what a journal's bytes mean, for the claims above.
-
-// Whatever is added to a journal, a later reader sees no energy rise, and no finished scan reopen
-// without an amendment.
-pub proof fn growing_loses_nothing(earlier: [u8], later: [u8]) {
-  require earlier.is_prefix_of(later)
-  claim if state_in(good_part(earlier)) is some(was) {
-    state_in(good_part(later)) is some(now) and loses_nothing(was.scan, now.scan)
-  }
-
-  more_lines_lose_nothing(good_part(later), good_part(earlier).size)
-}
-
-// A good journal can still be read if it's cut anywhere after its plan, as by a crash.
-pub proof fn any_cut_is_readable(contents: [u8], size: Int) {
-  require state_in(contents) is not none, 0 <= size <= contents.size
-  claim if contents[..size].find_last('\n') is some(end) {
-    is_readable(contents[..size]) and good_part(contents[..size]) == contents[..end + 1]
-  }
-
-  if contents[..size].find_last('\n') is some(end) {
-    if state_in(contents[..end + 1]) is none { stays_bad(contents, end + 1) }
-    reading_stops(contents[..end + 1], contents[end + 1..size])
-  }
-}
-
-// A bad line that has anything at all after it is never passed over.
-pub proof fn damage_is_refused(contents: [u8], size: Int) {
-  require 0 < size < contents.size, contents[size - 1] == '\n', state_in(contents[..size]) is none
-  claim not is_readable(contents)
-
-  spec good = good_part(contents)
-  if good.size >= size { stays_bad(good, size) }
-}
-
-spec fn loses_nothing(was: Scan, now: Scan) -> Bool {
-  (every point, win in was.best {
-    now.best.get(point) is some(best) and best.energy <= win.energy
-  })
-    and now.amendment_count >= was.amendment_count
-    and (if was.is_finished_spec() and now.amendment_count == was.amendment_count {
-      now.is_finished_spec()
-    })
-}
-
-// A part changes nothing in the scan unless it's the last, which makes the whole amendment.
-pub spec fn follows_part(was: State, given: Part, now: State) -> Bool {
-  if given.at > was.draft.size { return false }
-  joined = was.draft[..given.at] + given.text.bytes
-  if joined.size < given.of { return identical(now.scan, was.scan) and now.draft == joined }
-  every amendment: Amendment {
-    if json.spells(joined, amendment) { identical(amended(was.scan, amendment), some(now.scan)) }
-  }
-}
-
-pub spec fn Replay.state(self) -> State { State { scan: @scan, draft: @draft } }
-
-// The state that some whole lines describe, if every one of them is good.
-pub spec fn state_in(contents: [u8]) -> State? {
-  decreases contents.size
-
-  if contents.last() != '\n' { return none }
-  lines = contents[..contents.size - 1]
-  end = lines.find_last('\n') else return first_state(lines)
-  next_state(try state_in(contents[..end + 1]), lines[end + 1..], contents.count_of('\n'))
-}
-
-spec fn first_state(line: [u8]) -> State? {
-  State { scan: try new_scan(try decode_plan(try body_of(line, 1))), draft: [] }
-}
-
-spec fn next_state(state: State, line: [u8], line_number: Int) -> State? {
-  if not is_one_line(line) { return none }
-  applied(state, try decode_event(try body_of(line, line_number)))
-}
-
-// The longest start of a journal that describes a scan.
-pub spec fn good_part(contents: [u8]) -> [u8] {
-  claim result.is_prefix_of(contents) and (result.is_empty() or state_in(result) is not none)
-
-  if contents.is_empty() or state_in(contents) is not none { return contents }
-  good_part(contents[..contents.size - 1])
-}
-
-// A journal has to have its plan, and nothing after its good part but one torn line.
-pub spec fn is_readable(contents: [u8]) -> Bool {
-  good = good_part(contents)
-  good.size > 0 and is_torn_end(contents[good.size..])
-}
-
-spec fn is_torn_end(end: [u8]) -> Bool {
-  line_end = end.find('\n') else return is_one_line(end)
-  line_end == end.size - 1
-    and checked_part(end[..line_end]) is none
-    and is_one_line(end[..line_end])
-}
-
-spec fn is_one_line(line: [u8]) -> Bool {
-  line.size <= max_line_size and not line[min(line.size, max_header_size)..].contains(` {"`)
-}
-
-spec fn body_of(line: [u8], line_number: Int) -> [u8]? {
-  claim if result is some(body) { body.size <= 1 << 48 }
-
-  (number, some(body)) = (try checked_part(line)).cut(' ') else return none
-  if parsed_int(number) == line_number and body.size <= 1 << 48 { body } else { none }
-}
-
-// What follows a line's checksum, if that's right.
-spec fn checked_part(line: [u8]) -> [u8]? {
-  (sum, some(numbered)) = line.cut(' ') else return none
-  if sum == checksum_of(numbered) { numbered } else { none }
-}
-
-spec fn checksum_of(contents: [u8]) -> [u8] {
-  codec.hex_of(big_endian_bytes(crc.crc32_of(0, contents), 4))
+  if sum == line_checksum(numbered).bytes { numbered } else { none }
 }

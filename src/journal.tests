@@ -30,7 +30,7 @@ test "the longest event fits in a line" {
   (far, largest) = (Point(-179, -179), Int.max_value())
   attempt = Attempt { point: far, source: each(Source.neighbor(far), Source.seed(largest)) }
   worker = "w".repeat(max_name_size - 2)
-  shape_checksum = folder.checksum_of("shape")
+  shape_checksum = folder.shape_checksum("shape")
   event = each(
     Event.started(Started { run: largest, attempt, worker }),
     Event.ended(Ended { run: largest, outcome: :solved(-3999999999.000000001), shape_checksum }),

@@ -96,7 +96,7 @@ Amend is cli.Cli {
 fn init(top: Path, options: Init) {
   claim before folder.create(_, plan, saved) {
     every index, seed in plan.seeds {
-      saved.get(index) is some(shape) and seed.checksum == folder.checksum_of(shape)
+      saved.get(index) is some(shape) and seed.checksum == folder.shape_checksum(shape)
     }
   }
 
@@ -109,7 +109,7 @@ fn init(top: Path, options: Init) {
 fn read_seeds(layout: Grid, options: [SeedOption]) -> (List<Seed>, List<List<u8>>) {
   claim if succeeds {
     result.0.size == result.1.size
-      and every index, seed in result.0 { seed.checksum == folder.checksum_of(result.1[index]) }
+      and every index, seed in result.0 { seed.checksum == folder.shape_checksum(result.1[index]) }
   }
 
   var seeds = List<Seed>(), shapes = List<List<u8>>()
@@ -121,7 +121,7 @@ fn read_seeds(layout: Grid, options: [SeedOption]) -> (List<Seed>, List<List<u8>
 
     shape = io.read(file.path())
     if shape.is_empty() { fail error.other("{file}: the shape is empty") }
-    seeds.push(Seed { point, name: file.text(), checksum: folder.checksum_of(shape) })
+    seeds.push(Seed { point, name: file.text(), checksum: folder.shape_checksum(shape) })
     shapes.push(shape)
   }
 
@@ -135,7 +135,7 @@ fn amend(scan_folder: ScanFolder, options: Amend) {
       any ScanFolder.save_shape(_, id, saved) returned _ {
         id is :seed(number)
           and number == replica.replay.scan.plan.seeds.size + index
-          and seed.checksum == folder.checksum_of(saved)
+          and seed.checksum == folder.shape_checksum(saved)
       }
     }
   }

@@ -78,7 +78,7 @@ pub fn Replica.record(edit self, edit turn: Turn, event: Event) {
 pub fn Replica.record_amendment(edit self, edit turn: Turn, amendment: Amendment) {
   // The parts add up to this amendment, and all of them are synced before this returns.
   claim if succeeds {
-    identical(journal.amended(old @replay.scan, amendment), some(@replay.scan))
+    identical(journal.scan_after_amendment(old @replay.scan, amendment), some(@replay.scan))
   }
 
   claim if succeeds { turn.log.synced_size == turn.log.size }
@@ -89,7 +89,7 @@ pub fn Replica.record_amendment(edit self, edit turn: Turn, amendment: Amendment
     invariant if at < whole.size {
       identical(@replay.scan, old @replay.scan) and whole.bytes[..at].is_prefix_of(@replay.draft)
     } else {
-      identical(journal.amended(old @replay.scan, amendment), some(@replay.scan))
+      identical(journal.scan_after_amendment(old @replay.scan, amendment), some(@replay.scan))
         and turn.log.synced_size == turn.log.size
     }
 

@@ -187,7 +187,7 @@ fn Worker.report(edit self, run: Run, answer: Answer) {
     if answer is :solved(found, shape)
         and replica.replay.scan.is_new_best(run, found)
         and any seed in replica.replay.scan.plan.seeds { seed.checksum is not none } {
-      event is :ended(ended) and ended.shape_checksum == folder.checksum_of(shape)
+      event is :ended(ended) and ended.shape_checksum == folder.shape_checksum(shape)
     }
   }
 
@@ -204,7 +204,9 @@ fn Worker.report(edit self, run: Run, answer: Answer) {
       // The shape comes first, so that the journal never names one that a crash has lost.
       if @replica.replay.scan.is_new_best(run, found) {
         @scan_folder.save_shape(:run(run.id), shape)
-        if @replica.replay.scan.plan.has_checksums() { shape_checksum = folder.checksum_of(shape) }
+        if @replica.replay.scan.plan.has_checksums() {
+          shape_checksum = folder.shape_checksum(shape)
+        }
       }
 
       :solved(found)
