@@ -138,6 +138,9 @@ pub fn ScanFolder.read_shape(self, state: Scan, shape: ShapeId) -> List<u8> {
 
   file = @shape_file(shape)
   contents = io.read(file)
+
+  // The file was found by its path, so only a check after the reading shows that it was this
+  // scan's. Another scan's shape would be called damaged, or be used if there's no checksum.
   @check_in_place()
   has_changed = state.saved_checksum(shape) is some(saved) and shape_checksum(contents) != saved
   if contents.is_empty() or has_changed {
@@ -162,6 +165,9 @@ pub fn ScanFolder.make_run_folder(self, id: RunId) -> Path {
   if not @original.exists("runs") { @original.make_folders("runs", durable: false) }
   runs = @subfolder("runs")
   name = "{id}-{codec.hex(Random.bytes(8))}"
+
+  // A random name is very likely new, but `make_folders` accepts one that isn't. Emptying it makes
+  // certain that an answer that was left there can't pass for this run's.
   runs.remove_tree(name, durable: false)
   runs.make_folders(name, durable: false)
   @run_folder(name)
