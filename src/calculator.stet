@@ -14,9 +14,15 @@ pub data Calculator { program: cli.Setting, time_limit: Duration }
 
 pub type Answer = solved(Energy, shape: List<u8>) | no_result | broke_down(reason: LogLine)
 
-// The calculator gets a copy of the locked file `held`. If this worker is killed, so is all that
-// the calculator started, and the lock lasts until they're gone.
-pub fn Calculator.run(self, folder: Path, start: [u8], point: Point, held: io.File) -> Answer {
+// The calculator gets a copy of `claim_lock`, the run's locked file. If this worker is killed, so
+// is all that the calculator started, and the lock lasts until they're gone.
+pub fn Calculator.run(
+  self,
+  folder: Path,
+  start: [u8],
+  point: Point,
+  claim_lock: io.File,
+) -> Answer {
   // There's only an answer if the calculator ran to its end in time, and exited with 0.
   claim if succeeds and result is not :broke_down(_) {
     any exec.run(timeout: limit) returned ended {
@@ -28,9 +34,9 @@ pub fn Calculator.run(self, folder: Path, start: [u8], point: Point, held: io.Fi
   io.save("{folder}/angles", "{point.first} {point.second}\n", durable: false)
   io.save("{folder}/log", "", durable: false)  // If exec made it, colleagues couldn't read it.
 
-  lock_copy = match Exec.from_file(held.handle, 0) {
+  lock_copy = match Exec.from_file(claim_lock.handle, 0) {
     :ok(descriptor) => descriptor
-    :failed(reason) => fail held.error(reason)
+    :failed(reason) => fail claim_lock.error(reason)
   }
 
   options = exec.Start {

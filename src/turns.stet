@@ -4,7 +4,7 @@ import io
 import json
 import ./folder { ScanFolder }
 import ./journal { Event, Replay }
-import ./scan { Amendment }
+import ./scan { Amendment, Scan }
 
 // One worker's copy of the scan. Give it up after a failure, since it may then be ahead of the
 // disk.
@@ -20,6 +20,8 @@ pub type Turn { log: io.Appender }
 pub fn Replica.new(scan_folder: ScanFolder) -> Replica {
   Replica { scan_folder, replay: scan_folder.read() }
 }
+
+pub fn Replica.scan(self) -> read Scan { @replay.scan }
 
 pub fn Replica.begin_turn(edit self) -> Turn {
   // No turn begins without that function's check that the scan is still in place.

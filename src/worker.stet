@@ -8,7 +8,7 @@ import ./calculator { Answer, Calculator }
 import ./folder { ScanFolder }
 import ./journal { Ended, Started }
 import ./reports
-import ./scan { Checksum, Outcome, Run, RunId }
+import ./scan { Checksum, Outcome, Run, RunId, Scan }
 import ./turns { Replica }
 
 // An idle worker polls, since inotify reports neither a released lock nor another machine's writes.
@@ -22,17 +22,19 @@ type Worker {
   own_breakdowns: Set<RunId> = Set(),
 }
 
-// `start` is the contents of the run's starting shape. If it's excused, a breakdown in this run
-// doesn't count toward giving up.
-type Claim { run: Run, start: List<u8>, lock: io.File, is_excused: Bool }
-type Next = calculate(Claim) | wait | finished
+fn Worker.scan(self) -> read Scan { @replica.scan() }
+
+// A run that this worker has begun. `start` is the contents of its starting shape. If it's excused,
+// a breakdown in this run doesn't count toward giving up.
+type Job { run: Run, start: List<u8>, claim_lock: io.File, is_excused: Bool }
+type Next = calculate(Job) | wait | finished
 
 // Returns the scan's summary once it's finished.
 pub fn work(scan_folder: ScanFolder, tool: Calculator, max_breakdowns: Int) -> Text {
   claim if succeeds { last scan.Scan.is_finished returned true }
-  claim before Worker.calculate(_, held, _) {
+  claim before Worker.calculate(_, job, _) {
     any Worker.find_work(_) returned next {
-      next is :calculate(found) and found.run == held.run and found.start == held.start
+      next is :calculate(found) and found.run == job.run and found.start == job.start
     }
   }
 
@@ -41,22 +43,22 @@ pub fn work(scan_folder: ScanFolder, tool: Calculator, max_breakdowns: Int) -> T
   loop {
     stop_if_canceled()
     match worker.find_work() {
-      :finished => return reports.summary(worker.replica.replay.scan)
+      :finished => return reports.summary(worker.scan())
       :wait => {
         _ = tasks.sleep(pause)
         pause = min(pause * 2, longest_pause)
       }
-      :calculate(held) => {
+      :calculate(job) => {
         pause = shortest_pause
-        if worker.calculate(held, tool) is :broke_down(_) {
-          worker.own_breakdowns.add(held.run.id)
-          if not held.is_excused { breakdowns_in_a_row += 1 }
+        if worker.calculate(job, tool) is :broke_down(_) {
+          worker.own_breakdowns.add(job.run.id)
+          if not job.is_excused { breakdowns_in_a_row += 1 }
         } else {
           breakdowns_in_a_row = 0
         }
 
         // An attempt that was set aside as it ran isn't owed again, so the scan may be finished.
-        if breakdowns_in_a_row >= max_breakdowns and not worker.replica.replay.scan.is_finished() {
+        if breakdowns_in_a_row >= max_breakdowns and not worker.scan().is_finished() {
           fail error.other("the calculator keeps breaking down, and its attempts are still owed")
         }
       }
@@ -77,45 +79,47 @@ fn own_name() -> Text {
 }
 
 fn Worker.find_work(edit self) -> Next {
-  claim if succeeds and result is :finished { @replica.replay.scan.is_finished_spec() }
+  claim if succeeds and result is :finished { @scan().is_finished_spec() }
 
   // A run comes with the shape that was read, and so checked, for it.
-  claim if succeeds and result is :calculate(held) {
+  claim if succeeds and result is :calculate(job) {
     last ScanFolder.read_shape(_, _, id) returned saved
-      and id == held.run.start
-      and saved == held.start
+      and id == job.run.start
+      and saved == job.start
   }
 
   // A run is locked before it's announced, and is only taken over once its lock was found free.
   claim before Replica.record(replica, _, event) {
     match event {
-      :started(started) => started.run == replica.replay.scan.run_count + 1
+      :started(started) => started.run == replica.scan().run_count + 1
         and any ScanFolder.lock_claim(_, id) returned _ { id == started.run }
       :ended(ended) => ended.outcome == :unanswered
-        and any ScanFolder.is_claimed(_, id) returned is_held { id == ended.run and not is_held }
+        and any ScanFolder.is_claimed(_, id) returned is_locked {
+          id == ended.run and not is_locked
+        }
       :amended(_) => false
     }
   }
 
   var turn = @replica.begin_turn()
-  abandoned = @replica.replay.scan.running.keys().filter(id => not @scan_folder.is_claimed(id))
+  abandoned = @scan().running.keys().filter(id => not @scan_folder.is_claimed(id))
   for id in abandoned {
     @replica.record(edit turn, :ended(Ended { run: id, outcome: :unanswered }))
     @scan_folder.remove_claim(id)
   }
 
-  next: Next = if @replica.replay.scan.next_attempt(@own_breakdowns) is some(attempt) {
-    is_excused = @replica.replay.scan.excuses_breakdown(attempt)
+  next: Next = if @scan().next_attempt(@own_breakdowns) is some(attempt) {
+    is_excused = @scan().excuses_breakdown(attempt)
 
     // If the shape is damaged, no run is announced, and the attempt stays owed as it was.
-    start = @scan_folder.read_shape(@replica.replay.scan, @replica.replay.scan.start_of(attempt))
+    start = @scan_folder.read_shape(@scan(), @scan().start_of(attempt))
 
     // The lock comes first, so that the run never looks abandoned.
-    id = @replica.replay.scan.next_run_id()
-    lock = @scan_folder.lock_claim(id)
+    id = @scan().next_run_id()
+    claim_lock = @scan_folder.lock_claim(id)
     @replica.record(edit turn, :started(Started { run: id, attempt, worker: @name }))
-    :calculate(Claim { run: @replica.replay.scan.running[id], start, lock, is_excused })
-  } else if @replica.replay.scan.is_finished() {
+    :calculate(Job { run: @scan().running[id], start, claim_lock, is_excused })
+  } else if @scan().is_finished() {
     :finished
   } else {
     :wait
@@ -131,31 +135,31 @@ fn Worker.find_work(edit self) -> Next {
   next
 }
 
-fn Worker.calculate(edit self, held: Claim, tool: Calculator) -> Answer {
+fn Worker.calculate(edit self, job: Job, tool: Calculator) -> Answer {
   // The calculator is given the run's own point and shape, and what's reported is its answer.
   claim before Calculator.run(_, _, shape, point, _) {
-    point == held.run.attempt.point and shape == held.start
+    point == job.run.attempt.point and shape == job.start
   }
 
   // It works in the folder that was just made for this run.
   claim before Calculator.run(_, given, _, _, _) {
-    last ScanFolder.make_run_folder(_, id) returned made and id == held.run.id and made == given
+    last ScanFolder.make_run_folder(_, id) returned made and id == job.run.id and made == given
   }
 
   claim before Worker.report(_, reported_run, reported) {
-    reported_run == held.run and last Calculator.run returned given and given == reported
+    reported_run == job.run and last Calculator.run returned given and given == reported
   }
 
   claim if succeeds { Worker.report returned _ }
 
-  run = held.run
+  run = job.run
   run_folder = @scan_folder.make_run_folder(run.id)
-  answer = tool.run(run_folder, held.start, run.attempt.point, held.lock)
+  answer = tool.run(run_folder, job.start, run.attempt.point, job.claim_lock)
 
   // An answer may have taken hours, so it's reported even if a signal has just come.
   tasks.uncanceled(forever, () => @report(run, answer))
   news: LogLine = match answer {
-    :solved(found, _) => match @replica.replay.scan.kept_despite_redo(run, found) {
+    :solved(found, _) => match @scan().kept_despite_redo(run, found) {
       some(kept) => "{found}, but the point keeps {kept} from before the redo"
       none => "{found}"
     }
@@ -163,7 +167,7 @@ fn Worker.calculate(edit self, held: Claim, tool: Calculator) -> Answer {
     :broke_down(reason) => "{reason} (see {run_folder.display()}/log)"
   }
 
-  Log.line("run {run.id}: {reports.describe(@replica.replay.scan.plan, run.attempt)}: {news}")
+  Log.line("run {run.id}: {reports.describe(@scan().plan, run.attempt)}: {news}")
   stop_if_canceled()
   answer
 }
@@ -173,7 +177,7 @@ fn Worker.report(edit self, run: Run, answer: Answer) {
   claim before Replica.record(replica, _, event) {
     event is :ended(ended) and ended.run == run.id and match answer {
       :solved(found, shape) => ended.outcome == :solved(found)
-        and (not replica.replay.scan.is_new_best(run, found)
+        and (not replica.scan().is_new_best(run, found)
           or any ScanFolder.save_shape(_, id, saved) returned _ {
             id == :run(run.id) and saved == shape
           })
@@ -185,8 +189,8 @@ fn Worker.report(edit self, run: Run, answer: Answer) {
   // A winning shape is recorded with its own checksum, unless the scan is an older one.
   claim before Replica.record(replica, _, event) {
     if answer is :solved(found, shape)
-        and replica.replay.scan.is_new_best(run, found)
-        and any seed in replica.replay.scan.plan.seeds { seed.checksum is not none } {
+        and replica.scan().is_new_best(run, found)
+        and any seed in replica.scan().plan.seeds { seed.checksum is not none } {
       event is :ended(ended) and ended.shape_checksum == folder.shape_checksum(shape)
     }
   }
@@ -194,7 +198,7 @@ fn Worker.report(edit self, run: Run, answer: Answer) {
   claim if succeeds { Replica.record returned _ }
 
   var turn = @replica.begin_turn()
-  if @replica.replay.scan.running.get(run.id) != run {
+  if @scan().running.get(run.id) != run {
     fail error.other("run {run.id} lost its claim, so its answer wasn't recorded")
   }
 
@@ -202,11 +206,9 @@ fn Worker.report(edit self, run: Run, answer: Answer) {
   outcome: Outcome = match answer {
     :solved(found, shape) => {
       // The shape comes first, so that the journal never names one that a crash has lost.
-      if @replica.replay.scan.is_new_best(run, found) {
+      if @scan().is_new_best(run, found) {
         @scan_folder.save_shape(:run(run.id), shape)
-        if @replica.replay.scan.plan.has_checksums() {
-          shape_checksum = folder.shape_checksum(shape)
-        }
+        if @scan().plan.has_checksums() { shape_checksum = folder.shape_checksum(shape) }
       }
 
       :solved(found)
