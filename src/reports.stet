@@ -1,12 +1,31 @@
 // What the commands print about a scan.
+import ./calculator { Answer }
 import ./grid { Point }
-import ./scan { Attempt, Plan, Scan, ShapeId, Win }
+import ./scan { Attempt, Plan, Run, RunId, Scan, ShapeId, Win }
 
-pub fn describe(plan: Plan, attempt: Attempt) -> LogLine {
+fn describe(plan: Plan, attempt: Attempt) -> LogLine {
   match attempt.source {
     :seed(index) => "{attempt.point} from {plan.seeds[index].name}"
     :neighbor(point) => "{attempt.point} from {point}"
   }
+}
+
+// `state` is the scan once this answer has been recorded.
+pub fn ended_run(state: Scan, run: Run, answer: Answer, run_folder: Path) -> LogLine {
+  news: LogLine = match answer {
+    :solved(found, _) => match state.kept_despite_redo(run, found) {
+      some(kept) => "{found}, but the point keeps {kept} from before the redo"
+      none => "{found}"
+    }
+    :no_result => "no result"
+    :broke_down(reason) => "{reason} (see {run_folder.display()}/log)"
+  }
+
+  "run {run.id}: {describe(state.plan, run.attempt)}: {news}"
+}
+
+pub fn abandoned_run(id: RunId) -> LogLine {
+  "run {id}: its worker is gone, so its attempt is owed again"
 }
 
 pub fn summary(state: Scan) -> Text {

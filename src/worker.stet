@@ -8,8 +8,8 @@ import ./calculator { Answer, Calculator }
 import ./folder { ScanFolder }
 import ./journal { Ended, Started }
 import ./reports
-import ./scan { Checksum, Outcome, Run, RunId, Scan }
-import ./turns { Replica }
+import ./scan { Attempt, Checksum, Outcome, Run, RunId, Scan }
+import ./turns { Replica, Turn }
 
 // An idle worker polls, since inotify reports neither a released lock nor another machine's writes.
 const shortest_pause = 20ms
@@ -102,37 +102,41 @@ fn Worker.find_work(edit self) -> Next {
   }
 
   var turn = @replica.begin_turn()
+  abandoned = @end_abandoned_runs(edit turn)
+  next: Next = match @scan().next_attempt(@own_breakdowns) {
+    some(attempt) => :calculate(@begin_job(edit turn, attempt))
+    none => if @scan().is_finished() { :finished } else { :wait }
+  }
+
+  @replica.end_turn(turn)
+
+  // Printing may block, so in the turn it could hold up every worker.
+  for id in abandoned { Log.line(reports.abandoned_run(id)) }
+  next
+}
+
+// Ends the runs whose workers have died, and returns their numbers.
+fn Worker.end_abandoned_runs(edit self, edit turn: Turn) -> List<RunId> {
   abandoned = @scan().running.keys().filter(id => not @scan_folder.is_claimed(id))
   for id in abandoned {
     @replica.record(edit turn, :ended(Ended { run: id, outcome: :unanswered }))
     @scan_folder.remove_claim(id)
   }
 
-  next: Next = if @scan().next_attempt(@own_breakdowns) is some(attempt) {
-    is_excused = @scan().excuses_breakdown(attempt)
+  abandoned
+}
 
-    // If the shape is damaged, no run is announced, and the attempt stays owed as it was.
-    start = @scan_folder.read_shape(@scan(), @scan().start_of(attempt))
+fn Worker.begin_job(edit self, edit turn: Turn, attempt: Attempt) -> Job {
+  is_excused = @scan().excuses_breakdown(attempt)
 
-    // The lock comes first, so that the run never looks abandoned.
-    id = @scan().next_run_id()
-    claim_lock = @scan_folder.lock_claim(id)
-    @replica.record(edit turn, :started(Started { run: id, attempt, worker: @name }))
-    :calculate(Job { run: @scan().running[id], start, claim_lock, is_excused })
-  } else if @scan().is_finished() {
-    :finished
-  } else {
-    :wait
-  }
+  // If the shape is damaged, no run is announced, and the attempt stays owed as it was.
+  start = @scan_folder.read_shape(@scan(), @scan().start_of(attempt))
 
-  @replica.end_turn(turn)
-
-  // Printing may block, so in the turn it could hold up every worker.
-  for id in abandoned {
-    Log.line("run {id}: its worker is gone, so its attempt is owed again")
-  }
-
-  next
+  // The lock comes first, so that the run never looks abandoned.
+  id = @scan().next_run_id()
+  claim_lock = @scan_folder.lock_claim(id)
+  @replica.record(edit turn, :started(Started { run: id, attempt, worker: @name }))
+  Job { run: @scan().running[id], start, claim_lock, is_excused }
 }
 
 fn Worker.calculate(edit self, job: Job, tool: Calculator) -> Answer {
@@ -158,16 +162,7 @@ fn Worker.calculate(edit self, job: Job, tool: Calculator) -> Answer {
 
   // An answer may have taken hours, so it's reported even if a signal has just come.
   tasks.uncanceled(forever, () => @report(run, answer))
-  news: LogLine = match answer {
-    :solved(found, _) => match @scan().kept_despite_redo(run, found) {
-      some(kept) => "{found}, but the point keeps {kept} from before the redo"
-      none => "{found}"
-    }
-    :no_result => "no result"
-    :broke_down(reason) => "{reason} (see {run_folder.display()}/log)"
-  }
-
-  Log.line("run {run.id}: {reports.describe(@scan().plan, run.attempt)}: {news}")
+  Log.line(reports.ended_run(@scan(), run, answer, run_folder))
   stop_if_canceled()
   answer
 }
