@@ -20,6 +20,7 @@ type Worker {
   name: Text,
   replica: Replica,
   own_breakdowns: Set<RunId> = Set(),
+  breakdowns_in_a_row: Int = 0,
 }
 
 fn Worker.scan(self) -> read Scan { @replica.scan() }
@@ -39,7 +40,7 @@ pub fn work(scan_folder: ScanFolder, tool: Calculator, max_breakdowns: Int) -> T
   }
 
   var worker = Worker { scan_folder, name: own_name(), replica: Replica(scan_folder) }
-  var pause = shortest_pause, breakdowns_in_a_row = 0
+  var pause = shortest_pause
   loop {
     stop_if_canceled()
     match worker.find_work() {
@@ -50,19 +51,24 @@ pub fn work(scan_folder: ScanFolder, tool: Calculator, max_breakdowns: Int) -> T
       }
       :calculate(job) => {
         pause = shortest_pause
-        if worker.calculate(job, tool) is :broke_down(_) {
-          worker.own_breakdowns.add(job.run.id)
-          if not job.is_excused { breakdowns_in_a_row += 1 }
-        } else {
-          breakdowns_in_a_row = 0
-        }
+        answer = worker.calculate(job, tool)
+        worker.count_breakdowns(job, answer)
 
         // An attempt that was set aside as it ran isn't owed again, so the scan may be finished.
-        if breakdowns_in_a_row >= max_breakdowns and not worker.scan().is_finished() {
+        if worker.breakdowns_in_a_row >= max_breakdowns and not worker.scan().is_finished() {
           fail error.other("the calculator keeps breaking down, and its attempts are still owed")
         }
       }
     }
+  }
+}
+
+fn Worker.count_breakdowns(edit self, job: Job, answer: Answer) {
+  if answer is :broke_down(_) {
+    @own_breakdowns.add(job.run.id)
+    if not job.is_excused { @breakdowns_in_a_row += 1 }
+  } else {
+    @breakdowns_in_a_row = 0
   }
 }
 
@@ -197,17 +203,10 @@ fn Worker.report(edit self, run: Run, answer: Answer) {
     fail error.other("run {run.id} lost its claim, so its answer wasn't recorded")
   }
 
-  var shape_checksum: Checksum? = none
+  // The shape comes first, so that the journal never names one that a crash has lost.
+  shape_checksum = @save_shape_if_best(run, answer)
   outcome: Outcome = match answer {
-    :solved(found, shape) => {
-      // The shape comes first, so that the journal never names one that a crash has lost.
-      if @scan().is_new_best(run, found) {
-        @scan_folder.save_shape(:run(run.id), shape)
-        if @scan().plan.has_checksums() { shape_checksum = folder.shape_checksum(shape) }
-      }
-
-      :solved(found)
-    }
+    :solved(found, _) => :solved(found)
     :no_result => :no_result
     :broke_down(_) => :unanswered
   }
@@ -215,4 +214,12 @@ fn Worker.report(edit self, run: Run, answer: Answer) {
   @replica.record(edit turn, :ended(Ended { run: run.id, outcome, shape_checksum }))
   @replica.end_turn(turn)
   @scan_folder.remove_claim(run.id)
+}
+
+// Returns the checksum that the journal is to have for this answer, if any.
+fn Worker.save_shape_if_best(self, run: Run, answer: Answer) -> Checksum? {
+  :solved(found, shape) = answer else return none
+  if not @scan().is_new_best(run, found) { return none }
+  @scan_folder.save_shape(:run(run.id), shape)
+  if @scan().plan.has_checksums() { folder.shape_checksum(shape) } else { none }
 }
