@@ -14,8 +14,10 @@ import io
 import sha256
 import system
 import tasks
+import ./energy { Margin }
+import ./grid { Grid, Point }
 import ./journal { Replay }
-import ./scan { Checksum, Plan, RunId, Scan, ShapeId }
+import ./scan { Checksum, Plan, RunId, Scan, Seed, ShapeId }
 
 const a_century = 24h * 365 * 100
 
@@ -28,16 +30,31 @@ fn ScanFolder.run_folder(self, name: Str) -> Path { "{@top}/runs/{name}" }
 
 fn ScanFolder.shape_file(self, shape: ShapeId) -> Path { "{@top}/shapes/{shape.label()}" }
 
-// The folder appears whole or not at all, so no worker can see half of it.
-pub fn create(top: Path, plan: Plan, seed_shapes: [List<u8>]) {
-  require seed_shapes.size == plan.seeds.size
+// A seed, with the shape that's to be saved for it.
+pub type NewSeed { pub readonly seed: Seed, pub readonly shape: List<u8> }
+  claim @seed.checksum == shape_checksum(@shape)
 
+pub fn NewSeed.new(point: Point, name: Str, take shape: List<u8>) -> NewSeed {
+  NewSeed { seed: Seed { point, name, checksum: shape_checksum(shape) }, shape }
+}
+
+// The folder appears whole or not at all, so no worker can see half of it.
+pub fn create(top: Path, layout: Grid, tolerance: Margin, seeds: [NewSeed]) {
+  // Each seed in the plan has the checksum of the shape that was given under its number.
+  claim before journal.first_line(saved) {
+    every index, seed in saved.seeds {
+      seeds.get(index) is some(given) and seed.checksum == shape_checksum(given.shape)
+    }
+  }
+
+  plan = Plan { grid: layout, tolerance, seeds: seeds.map(given => given.seed) }
+  plan_line = journal.first_line(plan)
   options = system.TreeOptions { max_total_bytes: system.no_limit, mode: 0o666 }
   file_trees.save_tree_with(top, options, (edit tree) => {
     for name in ["shapes", "claims", "runs"] { tree.add_folder(name) }
-    tree.add_file("journal", add => add(journal.first_line(plan)))
-    for index, shape in seed_shapes {
-      tree.add_file("shapes/{ShapeId.seed(index).label()}", add => add(shape))
+    tree.add_file("journal", add => add(plan_line))
+    for index, given in seeds {
+      tree.add_file("shapes/{ShapeId.seed(index).label()}", add => add(given.shape))
     }
   })
 }

@@ -9,6 +9,7 @@ import ./folder { ScanFolder }
 import ./grid { Grid, Point, Step }
 import ./reports
 import ./scan { Amendment, Plan, Scan, Seed, Win, WindowChange }
+import ./seed_files { SeedOption }
 import ./turns { Replica }
 import ./worker
 
@@ -36,7 +37,6 @@ data Init {
 }
 
 type MarginOption = Entered where it.amount >= 0, "can't be negative"
-type SeedOption = (cli.File, Int, Int)
 type Seeds = List<SeedOption> where it.size > 0, "is needed"
 
 data Amend {
@@ -94,38 +94,8 @@ Amend is cli.Cli {
 }
 
 fn init(top: Path, options: Init) {
-  claim before folder.create(_, plan, saved) {
-    every index, seed in plan.seeds {
-      saved.get(index) is some(shape) and seed.checksum == folder.shape_checksum(shape)
-    }
-  }
-
   layout = Grid { first_step: options.step, second_step: options.second_step else options.step }
-  (seeds, shapes) = read_seeds(layout, options.seeds)
-  folder.create(top, Plan { grid: layout, tolerance: options.tolerance.amount, seeds }, shapes)
-}
-
-// Returns the seeds, and the shape of each.
-fn read_seeds(layout: Grid, options: [SeedOption]) -> (List<Seed>, List<List<u8>>) {
-  claim if succeeds {
-    result.0.size == result.1.size
-      and every index, seed in result.0 { seed.checksum == folder.shape_checksum(result.1[index]) }
-  }
-
-  var seeds = List<Seed>(), shapes = List<List<u8>>()
-  for (file, first, second) in options {
-    point = Point(first, second)
-    if not layout.has(point) {
-      fail error.other("{file}: {point} isn't on the grid, whose angles are multiples of the step")
-    }
-
-    shape = io.read(file.path())
-    if shape.is_empty() { fail error.other("{file}: the shape is empty") }
-    seeds.push(Seed { point, name: file.text(), checksum: folder.shape_checksum(shape) })
-    shapes.push(shape)
-  }
-
-  (seeds, shapes)
+  folder.create(top, layout, options.tolerance.amount, seed_files.read(layout, options.seeds))
 }
 
 fn amend(scan_folder: ScanFolder, options: Amend) {
@@ -146,7 +116,7 @@ fn amend(scan_folder: ScanFolder, options: Amend) {
   layout = replica.replay.scan.plan.grid
   (skip, unskip, redo) = (points(options.skip), points(options.unskip), points(options.redo))
   for point in skip + unskip + redo { check_on_grid(layout, point) }
-  (seeds, shapes) = read_seeds(layout, options.seeds)
+  new_seeds = seed_files.read(layout, options.seeds)
   window: WindowChange = match options.window {
     some(width) => :set(width.amount)
     none => if options.no_window { :remove } else { :keep }
@@ -156,8 +126,11 @@ fn amend(scan_folder: ScanFolder, options: Amend) {
   // never names one that a crash has lost.
   var turn = replica.begin_turn()
   first_new = replica.replay.scan.plan.seeds.size
-  for index, shape in shapes { scan_folder.save_shape(:seed(first_new + index), shape) }
+  for index, given in new_seeds {
+    scan_folder.save_shape(:seed(first_new + index), given.shape)
+  }
 
+  seeds = new_seeds.map(given => given.seed)
   replica.record_amendment(edit turn, Amendment { seeds, skip, unskip, window, redo })
   replica.end_turn(turn)
   print_lines([reports.summary(replica.replay.scan)])

@@ -7,9 +7,8 @@ import ./scan { Attempt, Plan, Seed }
 with Fs, Disk, FileInfo, FileControl = FakeDisk.new(), Process = unix.FakeProcess.new()
 
 fn new_scan() -> ScanFolder {
-  seeds = List.filled(3, Seed { point: Point(0, 0), name: "seed" })
-  plan = Plan { grid: Grid { first_step: 90, second_step: 90 }, tolerance: 0, seeds }
-  folder.create("scan", plan, seeds.map(_ => copy "shape".bytes))
+  seeds = List.filled(3, folder.NewSeed(Point(0, 0), "seed", copy "shape".bytes))
+  folder.create("scan", Grid { first_step: 90, second_step: 90 }, 0, seeds)
   ScanFolder.open("scan")
 }
 
