@@ -1,4 +1,5 @@
 // The grid of angles. Both of its axes are circles, so it has no edges.
+import error
 import json { Json }
 
 // In degrees. Each direction has one spelling, so a half turn is 180 and never -180.
@@ -45,6 +46,10 @@ pub fn Grid.point_count(self) -> Int { (360 / @first_step) * (360 / @second_step
 
 pub fn Grid.has(self, point: Point) -> Bool {
   point.first % @first_step == 0 and point.second % @second_step == 0
+}
+
+pub fn Grid.check_has(self, point: Point) {
+  if not @has(point) { fail error.other("{point} isn't on the grid") }
 }
 
 // How far apart two angles are, the short way around the circle.

@@ -3,14 +3,14 @@ import cli
 import error
 import io
 import sockets
+import ./amending
 import ./calculator { Calculator }
 import ./energy { Entered }
 import ./folder { ScanFolder }
 import ./grid { Grid, Point, Step }
 import ./reports
-import ./scan { Amendment, Plan, Scan, Seed, Win, WindowChange }
+import ./scan { Scan, Win, WindowChange }
 import ./seed_files { SeedOption }
-import ./turns { Replica }
 import ./worker
 
 // The exit code of `status` while there's work left.
@@ -99,45 +99,20 @@ fn init(top: Path, options: Init) {
 }
 
 fn amend(scan_folder: ScanFolder, options: Amend) {
-  // Each new seed's shape is saved first, under the seed's number, and has the seed's checksum.
-  claim before Replica.record_amendment(replica, _, amendment) {
-    every index, seed in amendment.seeds {
-      any ScanFolder.save_shape(_, id, saved) returned _ {
-        id is :seed(number)
-          and number == replica.replay.scan.plan.seeds.size + index
-          and seed.checksum == folder.shape_checksum(saved)
-      }
-    }
-  }
-
-  claim if succeeds { Replica.record_amendment returned _ }
-
-  var replica = Replica(scan_folder)
-  layout = replica.replay.scan.plan.grid
-  (skip, unskip, redo) = (points(options.skip), points(options.unskip), points(options.redo))
-  for point in skip + unskip + redo { check_on_grid(layout, point) }
-  new_seeds = seed_files.read(layout, options.seeds)
   window: WindowChange = match options.window {
     some(width) => :set(width.amount)
     none => if options.no_window { :remove } else { :keep }
   }
 
-  // The seeds' numbers are only known in the turn. Their shapes come first, so that the journal
-  // never names one that a crash has lost.
-  var turn = replica.begin_turn()
-  first_new = replica.replay.scan.plan.seeds.size
-  for index, given in new_seeds {
-    scan_folder.save_shape(:seed(first_new + index), given.shape)
+  request = amending.Request {
+    seeds: options.seeds,
+    skip: points(options.skip),
+    unskip: points(options.unskip),
+    window,
+    redo: points(options.redo),
   }
 
-  seeds = new_seeds.map(given => given.seed)
-  replica.record_amendment(edit turn, Amendment { seeds, skip, unskip, window, redo })
-  replica.end_turn(turn)
-  print_lines([reports.summary(replica.replay.scan)])
-}
-
-fn check_on_grid(layout: Grid, point: Point) {
-  if not layout.has(point) { fail error.other("{point} isn't on the grid") }
+  print_lines([amending.amend(scan_folder, request)])
 }
 
 fn work(scan_folder: ScanFolder, options: Work) {
@@ -183,7 +158,7 @@ fn read_results(scan_folder: ScanFolder) -> Scan {
 
 fn best_at(state: Scan, angles: (Int, Int)) -> Win {
   point = Point(angles.0, angles.1)
-  check_on_grid(state.plan.grid, point)
+  state.plan.grid.check_has(point)
   state.best.get(point) else fail error.other("{point} has no result")
 }
 
@@ -204,6 +179,11 @@ fn run(action: Action) -> u8 {
   claim if succeeds and action is :status(_) { last show_status returned code and result == code }
   claim if succeeds and action is :work(_, _) { worker.work returned _ }
 
+  // From this one, they take it to mean that the amendment stands.
+  claim if succeeds and action is :amend(_, _) { amending.amend returned _ }
+
+  // `work` and `amend` change a scan, so each has to say if it was taken away meanwhile, whichever
+  // step fails for that. `with_open` sees to it. The readers change nothing, and just open it.
   match action {
     :init(top, options) => init(top.path(), options)
     :work(top, options) => folder.with_open(top.path(), opened => work(opened, options))
