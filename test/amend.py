@@ -7,20 +7,12 @@ import subprocess
 from decimal import Decimal
 from pathlib import Path
 
-PROGRAM = os.environ["PROGRAM"]
-DEMO = Path(__file__).resolve().parent.parent / "demo"
-
-
-def output(*arguments, codes=(0,)):
-    ended = subprocess.run([PROGRAM, *map(str, arguments)], capture_output=True, text=True,
-                           timeout=200)
-    assert ended.returncode in codes, ended
-    return ended.stdout
+from helpers import DEMO, PROGRAM, output, write_calculator
 
 
 def run_demo(folder):
     """Returns the number of runs so far, and the grid's cells."""
-    summary = output("work", folder, "--calculator", DEMO / "toy-calculator")
+    summary = output("work", folder, "--calculator", DEMO / "toy-calculator", timeout=200)
     rows = list(csv.reader(output("grid", folder).splitlines()))[1:]
     runs = int(summary.split("after ")[1].split()[0].replace(",", ""))
     return runs, [cell for row in rows for cell in row[1:]]
@@ -41,8 +33,7 @@ def test_window():
 
 
 def test_kills():
-    Path("hopeless").write_text('#!/bin/sh\necho none > "$1/energy"\n')
-    Path("hopeless").chmod(0o755)
+    write_calculator("hopeless", '#!/bin/sh\necho none > "$1/energy"\n')
     command = ["amend", "scan", "--window", "2"]
     for index in range(50):
         name = f"{index:0200}"
@@ -59,7 +50,7 @@ def test_kills():
         return os.path.getsize("scan/journal") + 1000 * len(os.listdir("scan/shapes"))
 
     def shown():
-        return output("status", "scan", codes=[3]), output("ancestry", "scan")
+        return output("status", "scan", code=3), output("ancestry", "scan")
 
     new_scan()
     start, before = progress(), shown()

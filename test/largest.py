@@ -4,18 +4,14 @@
 Running that many calculators would take too long, so this writes all but the last few of their
 journal lines itself."""
 import hashlib
-import os
-import subprocess
 import zlib
 from collections import deque
 from pathlib import Path
 
+from helpers import output, write_calculator
+
 LEFT_TO_DO = 200
 CHECKSUM = hashlib.sha256(b"-1").hexdigest()
-
-
-def output(*arguments):
-    return subprocess.check_output([os.environ["PROGRAM"], *arguments], text=True, timeout=120)
 
 
 def point_json(point):
@@ -46,8 +42,7 @@ def events():
 
 
 Path("seed").write_text("-1")
-Path("flat").write_text('#!/bin/sh\ncd "$1" && cp start shape && cp start energy\n')
-Path("flat").chmod(0o755)
+write_calculator("flat", '#!/bin/sh\ncd "$1" && cp start shape && cp start energy\n')
 output("init", "scan", "--seed", "seed", "0", "0", "--step", "1")
 with open("scan/journal", "ab") as journal:
     for number, event in enumerate(events(), 2):

@@ -11,8 +11,8 @@ from dataclasses import dataclass, field
 from decimal import Decimal
 from pathlib import Path
 
-PROGRAM = os.environ["PROGRAM"]
-DEMO = Path(__file__).resolve().parent.parent / "demo"
+from helpers import DEMO, PROGRAM, output, write_calculator
+
 KILLS = 20
 
 # The toy calculator, except that it never solves a first angle of 90, sometimes gives up, and
@@ -29,10 +29,6 @@ case $first,$((${name%-*} % 17)) in
   90,* | *,15) echo none > energy ;;
 esac
 """
-
-
-def output(*arguments):
-    return subprocess.check_output([PROGRAM, *map(str, arguments)], text=True, timeout=60)
 
 
 def on_circle(first, second):
@@ -99,6 +95,12 @@ class Scan:
         finally:
             for worker in workers:
                 worker.kill()
+
+    def amend_and_finish(self, amendment):
+        self.amendments.append(amendment)
+        output("amend", self.folder, *amendment.options())
+        with self.start_worker() as worker:
+            assert worker.wait(timeout=60) == 0
 
     def points(self):
         return {(first, second) for first in range(0, 360, self.steps[0])
@@ -250,19 +252,21 @@ def check_log(scan, model):
     assert len(printed) >= len(model.news) - KILLS
 
 
-def run_and_check(scan):
-    scan.init()
-    scan.run_workers()
+def check_against_model(scan):
     model = Model(scan)
     check_reports(scan, model)
     check_log(scan, model)
     return model
 
 
-toy, unreliable = DEMO / "toy-calculator", Path("unreliable").resolve()
+def run_and_check(scan):
+    scan.init()
+    scan.run_workers()
+    return check_against_model(scan)
+
+
+toy, unreliable = DEMO / "toy-calculator", write_calculator("unreliable", UNRELIABLE)
 os.environ["TOY"] = str(toy)
-unreliable.write_text(UNRELIABLE)
-unreliable.chmod(0o755)
 straight, twisted = (DEMO / "straight.shape").read_text(), "0 0 -60\n"
 
 # The tolerance is large, so that some improvements fall within it.
@@ -304,12 +308,7 @@ scan.amendments = [
     Amendment(redo=everywhere, window=Decimal("inf")),
 ]
 run_and_check(scan)
-scan.amendments.append(Amendment(redo=everywhere))
-output("amend", scan.folder, *scan.amendments[-1].options())
-with scan.start_worker() as last:
-    assert last.wait(timeout=60) == 0
-redone = Model(scan)
-check_reports(scan, redone)
-check_log(scan, redone)
+scan.amend_and_finish(Amendment(redo=everywhere))
+redone = check_against_model(scan)
 assert redone.seen["renewed"], redone.seen
 assert any("keeps" in news for news in redone.news.values())
