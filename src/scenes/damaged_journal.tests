@@ -22,7 +22,7 @@ test "a damaged journal is refused, and left as it is" with scenarios {
 
     expect journal_text() == damaged
 
-    // This is the cure that NOTES.md gives.
+    // This is the cure that README.md gives.
     write_journal(damaged.lines()[..line_number - 1].map(line => "{line}"))
     expect has_filled_grid(run_command(work_command), 4)
   })
