@@ -4,11 +4,9 @@
 None.
 
 ## Rules that must always hold
-The only exceptions are the two kinds of loss under "Limits" in README.md.
-
 1. A point's recorded energy never rises, whatever order results arrive in, and not even by a redo. It's the lowest that was reported there, so a result that's lower by no more than the tolerance is still recorded, with its shape.
 2. Of two equal answers, the earlier keeps the point, except that a run that began after the point's latest redo takes it from one that began before.
-3. A point's first result, or an improvement beyond the tolerance, reopens its four neighbors, including those across the wraparound. Nothing else does, not even an improvement of exactly the tolerance.
+3. A point's first result, or an improvement beyond the tolerance, reopens its four neighbors, including those across the wraparound. No other result does, not even an improvement of exactly the tolerance.
 4. The scan is never declared finished while an attempt is running or owed, and once it's finished it stays finished until an amendment makes an attempt owed.
 5. No attempt is lost: it's owed, set aside or running until a calculator answers it, even if its worker is killed or the power fails. Only the calculator can say that it has no result.
 6. No two workers are given the same owed attempt.
@@ -21,6 +19,8 @@ The only exceptions are the two kinds of loss under "Limits" in README.md.
 13. A redo leaves exactly one attempt waiting from each neighbor that has an energy at that moment, skipped or not, and makes no other.
 14. An older build never ignores or undoes what it can't read. One from before checksums refuses line 1 of a new scan. One from before `amend` refuses an amendment's first line, even if that was cut short or changed nothing. One from before `--redo` refuses the last line of an amendment only if it has a redo.
 15. No command reads the journal while another is writing it.
+
+A journal that loses its end is the one exception to rules 1 and 4. README.md says how that can happen, under "Limits".
 
 ## Other rules
 
